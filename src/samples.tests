@@ -3,6 +3,8 @@ import time { Date }
 import ./calendar { Hour, HourOfDay }
 import ./mix { LabResult, Mix }
 
+pub const example_job: Str = embed "../examples/job.json"
+
 // A date in January 2027, whose 11th is a Monday.
 pub fn january(day: Int) -> Date { Date.of(2027, 1, day) else panic("January has no such day") }
 

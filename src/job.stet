@@ -1,0 +1,166 @@
+// What the accountant enters: prices, mixes and pours.
+import format
+import json { Json }
+import time { Date }
+import ./calendar { Crew, HourOfDay }
+import ./mix { Mix, Psi }
+import ./weather { Fahrenheit }
+
+pub type Usd = Decimal(2)
+pub type Price = Usd where it >= 0, "can't be negative"
+pub type Inches = Decimal(3)
+pub type Thickness = Inches where 1 <= it <= 240, "must be from 1 to 240 inches"
+pub type SquareFeet = Int where it >= 1, "must be at least 1"
+pub type WholeHours = Int where it >= 0, "can't be negative"
+pub type RValue = F64 where 0.0 <= it <= 100.0, "must be from 0 to 100"
+pub type Degrees = F64 where 1.0 <= it <= 200.0, "must be from 1 to 200 F"
+pub type FreshTemperature = F64 where 32.0 <= it <= 140.0, "must be from 32 to 140 F"
+
+pub data FormSet {
+  name: Text,
+  rent_per_day: Price,
+  r_value: RValue,
+  move_hours: WholeHours = 0,  // to strip, clean and set up again
+}
+
+// The prices of one blanket or one heater. `setup` is paid at each pour that uses it.
+pub data Rental { covers_sq_ft: SquareFeet, rent_per_day: Price, setup: Price = 0 }
+
+pub data Blanket { name: Text, r_value: RValue, rental: format.Flat<Rental> }
+
+// A heater warms an enclosure around the pour toward `thermostat_f`. At full fire, it holds that
+// air `max_rise_f` above the air outside, and burns `fuel_per_hour`.
+pub data Heater {
+  name: Text,
+  thermostat_f: Fahrenheit,
+  max_rise_f: Degrees,
+  fuel_per_hour: Price,
+  rental: format.Flat<Rental>,
+}
+
+pub data PricedMix { name: Text, extra_per_yard: Price = 0, properties: format.Flat<Mix> }
+
+// A wall has forms on both faces. A deck has them below, and is open on top.
+pub type Shape = wall | deck
+
+// The names that a pour may choose among. If there's no list, it may use any.
+pub type Choices = List<Text> where it.size > 0, "must have at least one name"
+
+// The name for going without a blanket or a heater.
+pub const no_equipment = "none"
+
+pub data Pour {
+  name: Text,
+  forms: Text,
+  earliest: Date,
+  hour: HourOfDay = 8,
+  shape: Shape,
+  thickness_in: Thickness,
+  area_sq_ft: SquareFeet,  // of one face
+  placed_f: FreshTemperature,
+  required_psi: Psi,
+  max_gap_f: Degrees = 35.0,
+  mixes: Choices?,
+  blankets: Choices?,
+  heaters: Choices?,
+}
+
+pub data Job {
+  crew: Crew = Crew {},
+  forms: List<FormSet>,
+  mixes: List<PricedMix>,
+  blankets: List<Blanket> = [],
+  heaters: List<Heater> = [],
+  pours: List<Pour>,
+}
+
+Job is Json
+
+// One way to cure a pour.
+pub data Treatment { mix: PricedMix, blanket: Blanket?, heater: Heater? }
+
+pub type JobError =
+  | nothing_listed(list: LogLine)
+  | blank_name(list: LogLine)
+  | name_taken(list: LogLine, name: Text)
+  | unknown_name(pour: Text, list: LogLine, name: Text)
+
+pub JobError is Shown {
+  fn text(self) -> LogLine {
+    match self {
+      :nothing_listed(list) => "{list}: at least one is needed"
+      :blank_name(list) => "{list}: a name is blank"
+      :name_taken(list, name) => "{list}: the name {name} is already taken"
+      :unknown_name(pour, list, name) => "pour {pour}: {name} isn't among the {list}"
+    }
+  }
+}
+
+// A misspelled field is refused, since its default could quietly change a price or a limit.
+pub fn parse(source: [u8]) -> Job {
+  job = json.decode_strict<Job>(source, accepts_non_finite: false)
+  check_names("pours", job.pours.map(pour => pour.name))
+  job.check_list("forms", job.forms.map(forms => forms.name), pour => [pour.forms])
+  job.check_list("mixes", job.mixes.map(mix => mix.name), pour => pour.mixes)
+  blankets = job.blankets.map(blanket => blanket.name) + [no_equipment]
+  job.check_list("blankets", blankets, pour => pour.blankets)
+  heaters = job.heaters.map(heater => heater.name) + [no_equipment]
+  job.check_list("heaters", heaters, pour => pour.heaters)
+  job
+}
+
+fn check_names(list: LogLine, names: [Text]) {
+  if names.is_empty() { fail JobError.nothing_listed(list) }
+  var seen = Set<Text>()
+  for name in names {
+    if name.is_blank() { fail JobError.blank_name(list) }
+    if seen.has(name) { fail JobError.name_taken(list, name) }
+    seen.add(name)
+  }
+}
+
+// Checks the names in one list, and that the pours refer to no others.
+fn Job.check_list(self, list: LogLine, names: [Text], named_by: fn(Pour) -> Choices?) {
+  check_names(list, names)
+  for pour in @pours {
+    choices = named_by(pour) else continue
+    for name in choices {
+      if not names.has(name) { fail JobError.unknown_name(pour.name, list, name) }
+    }
+  }
+}
+
+fn allows(choices: Choices?, name: Str) -> Bool {
+  names = choices else return true
+  names.any(allowed => allowed == name)
+}
+
+// Going without comes first, and then each item in the order listed.
+fn equipment_choices<T: Copy>(items: [T], choices: Choices?, name_of: fn(T) -> Text) -> List<T?> {
+  var allowed = List<T?>()
+  if allows(choices, no_equipment) { allowed.push(none) }
+  for item in items {
+    if allows(choices, name_of(item)) { allowed.push(item) }
+  }
+
+  allowed
+}
+
+// Every combination of a mix, a blanket and a heater that the pour allows.
+pub fn Job.treatments_for(self, pour: Pour) -> List<Treatment> {
+  var treatments = List<Treatment>()
+  for mix in @mixes.filter(mix => allows(pour.mixes, mix.name)) {
+    for blanket in equipment_choices(@blankets, pour.blankets, item => item.name) {
+      for heater in equipment_choices(@heaters, pour.heaters, item => item.name) {
+        treatments.push(Treatment { mix, blanket, heater })
+      }
+    }
+  }
+
+  treatments
+}
+
+// The names of the mix, the blanket and the heater.
+pub fn Treatment.names(self) -> List<Text> {
+  [@mix.name, @blanket?.name else no_equipment, @heater?.name else no_equipment]
+}
