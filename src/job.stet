@@ -164,3 +164,5 @@ pub fn Job.treatments_for(self, pour: Pour) -> List<Treatment> {
 pub fn Treatment.names(self) -> List<Text> {
   [@mix.name, @blanket?.name else no_equipment, @heater?.name else no_equipment]
 }
+
+pub fn Treatment.properties(self) -> read Mix { @mix.properties.value }

@@ -1,7 +1,10 @@
 // Values that the tests of several modules share.
+import format { Flat }
 import time { Date }
 import ./calendar { Hour, HourOfDay }
+import ./job { Blanket, FormSet, Heater, Pour, PricedMix, Rental, Treatment }
 import ./mix { LabResult, Mix }
+import ./weather { DailyWeather, Fahrenheit, Forecast }
 
 pub const example_job: Str = embed "../examples/job.json"
 
@@ -25,5 +28,62 @@ pub fn standard_mix() -> Mix {
       LabResult { days: 7.0, psi: 3000.0 },
       LabResult { days: 28.0, psi: 4200.0 },
     ],
+  }
+}
+
+// All of January at one temperature.
+pub fn steady(air_f: Fahrenheit) -> Forecast {
+  dates = january(1).through(january(31))
+  Forecast(dates.map(date => DailyWeather {
+    date,
+    low_f: air_f,
+    high_f: air_f,
+    wind_mph: 10.0,
+  })) catch _ {
+    panic("the days are in order")
+  }
+}
+
+pub fn panels() -> FormSet {
+  FormSet { name: "panels", rent_per_day: 100.01, r_value: 1.0 }
+}
+
+pub fn quilt() -> Blanket {
+  rental = Rental { covers_sq_ft: 300, rent_per_day: 2.25, setup: 4 }
+  Blanket { name: "quilt", r_value: 5.0, rental: Flat(rental) }
+}
+
+pub fn burner() -> Heater {
+  rental = Rental { covers_sq_ft: 1000, rent_per_day: 30, setup: 50 }
+  Heater {
+    name: "burner",
+    thermostat_f: 70.0,
+    max_rise_f: 60.0,
+    fuel_per_hour: 1.11,
+    rental: Flat(rental),
+  }
+}
+
+pub fn untreated() -> Treatment {
+  Treatment {
+    mix: PricedMix { name: "standard", properties: Flat(standard_mix()) },
+    blanket: none,
+    heater: none,
+  }
+}
+
+pub fn wall() -> Pour {
+  Pour {
+    name: "wall",
+    forms: "panels",
+    earliest: january(4),
+    shape: :wall,
+    thickness_in: 12,
+    area_sq_ft: 1000,
+    placed_f: 60.0,
+    required_psi: 2000.0,
+    mixes: none,
+    blankets: none,
+    heaters: none,
   }
 }

@@ -1,0 +1,125 @@
+// Follows one pour through the forecast, and decides when its forms may come off.
+import ./calendar { Crew, Hour }
+import ./job { FormSet, Heater, Pour, Treatment, WholeHours }
+import ./mix { Mix }
+import ./section { Exposure, Section }
+import ./weather { Forecast }
+
+// ACI 306 finds that concrete of this strength survives being frozen.
+const frost_proof_psi = 500.0
+
+pub data Site { forecast: Forecast, crew: Crew }
+
+// A pour in its forms, under one treatment.
+pub data Setup { pour: read Pour, forms: read FormSet, treatment: read Treatment }
+
+// The hour that the forms come off, and the state of the concrete then. `fuel_hours` is what each
+// heater burned, in hours at full fire.
+pub data Release { hour: Hour, section: Section, fuel_hours: WholeHours }
+
+pub table Refusal | reason: Str {
+  weak_mix        | "the lab curve never reaches the required strength"
+  freezes         | "freezes before it has 500 psi"
+  before_forecast | "would be placed before the forecast begins"
+  after_forecast  | "can't be placed before the forecast ends"
+  still_in_forms  | "is still in its forms when the forecast ends"
+}
+
+pub spec fn every_layer_is_strong(section: Section, mix: Mix, pour: Pour) -> Bool {
+  every age in section.lab_hours { mix.psi_at(age) >= pour.required_psi }
+}
+
+pub spec fn every_gap_is_acceptable(section: Section, pour: Pour) -> Bool {
+  every core in section.temperatures {
+    every surface in section.temperatures { core - surface <= pour.max_gap_f }
+  }
+}
+
+fn is_strong(section: Section, mix: Mix, pour: Pour) -> Bool {
+  section.lab_hours.all(age => mix.psi_at(age) >= pour.required_psi)
+}
+
+// Every pair of layers is compared, since a deck's warmest layer isn't its middle one, and a
+// heated surface can be warmer than the core.
+pub fn is_gap_acceptable(section: Section, pour: Pour) -> Bool {
+  section.temperatures.all(a => section.temperatures.all(b => a - b <= pour.max_gap_f))
+}
+
+pub fn is_frost_damaged(section: Section, properties: Mix) -> Bool {
+  for layer, temperature in section.temperatures {
+    if temperature < mix.freezing_f
+        and properties.psi_at(section.lab_hours[layer]) < frost_proof_psi {
+      return true
+    }
+  }
+
+  false
+}
+
+pub fn Setup.fresh_section(self) -> Section { Section(F64(@pour.thickness_in), @pour.placed_f) }
+
+// A heater can't cool, or give more than its full fire.
+fn warming(heater: Heater, outside_f: F64) -> F64 {
+  (heater.thermostat_f - outside_f).clamp(0.0, heater.max_rise_f)
+}
+
+// Steps the section through the hour that begins at `hour`. Returns the degrees by which the
+// heaters warmed the air.
+pub fn Setup.advance(self, edit section: Section, forecast: Forecast, hour: Hour) -> F64 {
+  proved require forecast.first_hour() <= hour <= forecast.last_hour()
+
+  air = forecast.air_at(hour)
+  (rise_f, wind_mph) = match @treatment.heater {
+    some(heater) => (warming(heater, air.temperature_f), 0.0)  // Its enclosure stops the wind.
+    none => (0.0, air.wind_mph)
+  }
+
+  blanket_r: F64 = @treatment.blanket?.r_value else 0.0
+  formed = Exposure(air.temperature_f + rise_f, wind_mph, @forms.r_value + blanket_r)
+  other_face = match @pour.shape {
+    :wall => formed
+    :deck => Exposure(air.temperature_f + rise_f, wind_mph, blanket_r)
+  }
+
+  section.advance_hour(@treatment.properties(), other_face, formed)
+  rise_f
+}
+
+// Fuel is paid for in whole hours.
+fn fuel_hours(heater: Heater?, degree_hours: F64) -> WholeHours {
+  lit = heater else return 0
+  (degree_hours / lit.max_rise_f).ceil().to_int()
+    else panic("a heater burns an hour each hour at most")
+}
+
+// Finds the first hour at which the concrete is ready and the crew is there to strip it.
+pub fn release(site: Site, setup: Setup, placed: Hour) -> Release {
+  claim if succeeds {
+    every_layer_is_strong(result.section, setup.treatment.properties(), setup.pour)
+  }
+
+  claim if succeeds { every_gap_is_acceptable(result.section, setup.pour) }
+  claim if succeeds {
+    site.forecast.first_hour() <= placed < result.hour <= site.forecast.last_hour()
+  }
+
+  properties = setup.treatment.properties()
+  if placed < site.forecast.first_hour() { fail Refusal.before_forecast }
+  if properties.strength.all(tested => tested.psi < setup.pour.required_psi) {
+    fail Refusal.weak_mix
+  }
+
+  var section = setup.fresh_section(), degree_hours = 0.0
+  for start in placed..site.forecast.last_hour() {
+    degree_hours += setup.advance(edit section, site.forecast, start)
+    hour = start + 1
+    if is_frost_damaged(section, properties) { fail Refusal.freezes }
+    if is_strong(section, properties, setup.pour)
+        and is_gap_acceptable(section, setup.pour)
+        and site.crew.can_strip_at(hour) {
+      return Release { hour, section, fuel_hours: fuel_hours(setup.treatment.heater, degree_hours) }
+    }
+  }
+
+  fail Refusal.still_in_forms
+}

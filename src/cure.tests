@@ -1,0 +1,109 @@
+import format { Flat }
+import ./job { PricedMix }
+import ./samples { burner, january_at, panels, quilt, standard_mix, steady, untreated, wall }
+
+// Places the pour on Monday the 4th at 08:00.
+fn cured(air_f: F64, pour: Pour, treatment: Treatment, crew: Crew = Crew {}) -> Release {
+  forms = panels()
+  release(
+    Site { forecast: steady(air_f), crew },
+    Setup { pour, forms, treatment },
+    january_at(4, 8),
+  )
+}
+
+fn Release.age(self) -> Int { @hour - january_at(4, 8) }
+
+fn with_blanket() -> Treatment { Treatment { ..untreated(), blanket: quilt() } }
+fn with_heater() -> Treatment { Treatment { ..untreated(), heater: burner() } }
+
+// With no heat of its own and air at 73 F, this cures just as the lab's cylinders did.
+fn cured_as_in_lab(required_psi: F64, crew: Crew = Crew {}) -> Release {
+  inert = Mix { ..standard_mix(), cement_lb_per_yard: 0.0 }
+  treatment = Treatment { ..untreated(), mix: PricedMix { name: "inert", properties: Flat(inert) } }
+  cured(73.0, Pour { ..wall(), placed_f: 73.0, required_psi }, treatment, crew)
+}
+
+test "at the lab's temperature, forms come off in the first hour that the lab's curve allows" {
+  expect cured_as_in_lab(1599.0).age() == 48
+  expect cured_as_in_lab(1601.0).age() == 49
+  expect cured_as_in_lab(2999.0).age() == 168
+}
+
+test "concrete that's ready on Saturday waits for the crew" {
+  crew = Crew { days: [:mon, :tue, :wed, :thu, :fri], strips_from: 7, strips_until: 15 }
+  expect cured_as_in_lab(2599.0).hour == january_at(9, 8)
+  expect cured_as_in_lab(2599.0, crew).hour == january_at(11, 7)
+}
+
+test "cold and an open face slow a pour, and blankets and heaters speed it" {
+  plain = cured(40.0, wall(), untreated()).age()
+  expect cured(35.0, wall(), untreated()).age() > plain
+  expect cured(40.0, Pour { ..wall(), shape: :deck }, untreated()).age() > plain
+  expect cured(40.0, wall(), with_blanket()).age() < plain
+  expect cured(40.0, wall(), with_heater()).age() < plain
+}
+
+test "a deck waits for its cold top, long after its core is strong" {
+  deck = Pour { ..wall(), shape: :deck, thickness_in: 24, max_gap_f: 200.0 }
+  strengths =
+    cured(40.0, deck, untreated()).section.lab_hours.map(age => standard_mix().psi_at(age))
+  expect 2000.0 <= strengths[0] < 2020.0
+  expect strengths[6] > 2500.0
+}
+
+test "a thick pour stays in its forms until its core has cooled" {
+  thick = Pour { ..wall(), thickness_in: 72 }
+  strong = cured(40.0, Pour { ..thick, max_gap_f: 200.0 }, untreated())
+  cooled = cured(40.0, thick, untreated())
+  expect strong.section.temperatures[6] - strong.section.temperatures[0] > 40.0
+  expect 34.5 < cooled.section.temperatures[6] - cooled.section.temperatures[0] <= 35.0
+  expect cooled.age() > strong.age() + 24
+}
+
+test "a surface that's warmer than the core makes a gap too" {
+  pour = Pour { ..wall(), thickness_in: 48, placed_f: 40.0, max_gap_f: 10.0 }
+  (forms, treatment) = (panels(), untreated())
+  setup = Setup { pour, forms, treatment }
+  var section = setup.fresh_section()
+  for hour in 0..4 {
+    _ = setup.advance(edit section, steady(120.0), january_at(4, hour))
+  }
+
+  expect not is_gap_acceptable(section, pour)
+}
+
+test "frost ruins fresh concrete, and only stalls concrete that has 500 psi" {
+  deck = Pour { ..wall(), shape: :deck, thickness_in: 6 }
+  expect cured(15.0, deck, untreated()) fails Refusal.freezes
+  expect cured(15.0, deck, with_blanket()).age() < 100
+  expect cured(
+    15.0,
+    Pour { ..deck, required_psi: 4000.0 },
+    with_blanket(),
+  ) fails Refusal.still_in_forms
+}
+
+test "a heater burns fuel by how much it has to warm the air, up to full fire" {
+  (air_f, sixtieths) = each((80.0, 0), (69.0, 1), (40.0, 30), (10.0, 60), (-5.0, 60))
+  heated = cured(air_f, wall(), with_heater())
+  expect heated.fuel_hours == (heated.age() * sixtieths).ceil_div(60)
+}
+
+test "a heater at full fire can't keep up with deeper cold" {
+  expect cured(10.0, wall(), with_heater()).age() == cured(40.0, wall(), with_heater()).age()
+  expect cured(-10.0, wall(), with_heater()).age() > cured(10.0, wall(), with_heater()).age()
+}
+
+test "no strength or weather is made up" {
+  expect cured_as_in_lab(4201.0) fails Refusal.weak_mix
+  expect cured_as_in_lab(4200.0) fails Refusal.still_in_forms
+
+  (pour, forms, treatment) = (wall(), panels(), untreated())
+  site = Site { forecast: steady(73.0), crew: Crew {} }
+  expect release(
+    site,
+    Setup { pour, forms, treatment },
+    january_at(1, 0) - 1,
+  ) fails Refusal.before_forecast
+}
