@@ -1,0 +1,103 @@
+// Turns days and fuel into dollars and cents.
+import ./job { Blanket, FormSet, Heater, Pour, Price, Rental, Treatment, Usd, WholeHours }
+
+pub type WholeDays = Int where it >= 0
+
+// A set of forms may be on rent for more days than a pour is in it, and blankets and heaters
+// aren't.
+pub data Usage { rent_days: WholeDays, curing_days: WholeDays, fuel_hours: WholeHours }
+
+// An amount doesn't fit in 64 bits.
+pub data TooLarge {}
+
+pub type Bill {
+  pub readonly form_rent: Price,
+  pub readonly heating: Price,
+  pub readonly blankets: Price,
+  pub readonly mix_extra: Price,
+  pub readonly total: Price,
+}
+  // Costs total to the cent.
+  claim @total == @form_rent + @heating + @blankets + @mix_extra
+
+fn Bill.new(form_rent: Price, heating: Price, blankets: Price, mix_extra: Price) -> Bill {
+  total = add(add(form_rent, heating), add(blankets, mix_extra))
+  Bill { form_rent, heating, blankets, mix_extra, total }
+}
+
+pub fn for_pour(pour: Pour, forms: FormSet, treatment: Treatment, usage: Usage) -> Bill {
+  claim if succeeds { result.form_rent == forms.rent_per_day * usage.rent_days }
+
+  Bill(
+    times(forms.rent_per_day, usage.rent_days),
+    if treatment.heater is some(heater) { heating_cost(heater, pour, usage) } else { 0 },
+    if treatment.blanket is some(blanket) { blanket_cost(blanket, pour, usage) } else { 0 },
+    mix_cost(treatment.mix.extra_per_yard, pour),
+  )
+}
+
+// Adds up each column.
+pub fn sum(bills: [Bill]) -> Bill {
+  claim if succeeds {
+    result.form_rent == bills.sum(bill => bill.form_rent)
+      and result.heating == bills.sum(bill => bill.heating)
+      and result.blankets == bills.sum(bill => bill.blankets)
+      and result.mix_extra == bills.sum(bill => bill.mix_extra)
+      and result.total == bills.sum(bill => bill.total)
+  }
+
+  var sums = Bill(0, 0, 0, 0)
+  for bill in bills {
+    sums = Bill(
+      add(sums.form_rent, bill.form_rent),
+      add(sums.heating, bill.heating),
+      add(sums.blankets, bill.blankets),
+      add(sums.mix_extra, bill.mix_extra),
+    )
+  }
+
+  sums
+}
+
+fn heating_cost(heater: Heater, pour: Pour, usage: Usage) -> Price {
+  rental = heater.rental.value
+  cost_of_one = add(rental_cost(rental, usage), times(heater.fuel_per_hour, usage.fuel_hours))
+  times(cost_of_one, pour.area_sq_ft.ceil_div(rental.covers_sq_ft))
+}
+
+// Each of the two faces takes whole blankets.
+fn blanket_cost(blanket: Blanket, pour: Pour, usage: Usage) -> Price {
+  rental = blanket.rental.value
+  one_face = times(rental_cost(rental, usage), pour.area_sq_ft.ceil_div(rental.covers_sq_ft))
+  times(one_face, 2)
+}
+
+fn rental_cost(rental: Rental, usage: Usage) -> Price {
+  add(rental.setup, times(rental.rent_per_day, usage.curing_days))
+}
+
+// This is the only amount that's ever rounded.
+fn mix_cost(per_yard: Price, pour: Pour) -> Price {
+  // A cubic yard covers a square foot to this depth, in a thickness's thousandths of an inch.
+  yard_depth = 27 * 12 * 1000
+  times(per_yard, pour.area_sq_ft).mul_div(pour.thickness_in.units, yard_depth, :half_up)
+    else fail TooLarge {}
+}
+
+pub fn add(a: Price, b: Price) -> Price {
+  claim if a.units + b.units > Int.max_value() { fails } else { succeeds and result == a + b }
+
+  Usd.units(a.units.checked_add(b.units) else fail TooLarge {})
+}
+
+fn times(price: Price, count: Int) -> Price {
+  require count >= 0
+
+  claim if price.units * count > Int.max_value() {
+    fails
+  } else {
+    succeeds and result == price * count
+  }
+
+  Usd.units(price.units.checked_mul(count) else fail TooLarge {})
+}

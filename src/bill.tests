@@ -1,0 +1,44 @@
+import ./job { PricedMix }
+import ./samples { burner, panels, quilt, untreated, wall }
+
+const usage = Usage { rent_days: 5, curing_days: 3, fuel_hours: 17 }
+
+fn Bill.columns(self) -> Text { "{@form_rent} {@heating} {@blankets} {@mix_extra} {@total}" }
+
+fn fully_treated(area_sq_ft: Int) -> Bill {
+  mix = PricedMix { ..untreated().mix, extra_per_yard: 10 }
+  for_pour(
+    Pour { ..wall(), area_sq_ft },
+    panels(),
+    Treatment { mix, blanket: quilt(), heater: burner() },
+    usage,
+  )
+}
+
+test "an untreated pour costs only its rent" {
+  expect for_pour(wall(), panels(), untreated(), usage).columns() == "500.05 0.00 0.00 0.00 500.05"
+}
+
+// A heater costs 50 + 3 x 30 + 17 x 1.11 = 158.87, and a blanket 4 + 3 x 2.25 = 10.75.
+test "heaters and blankets are rented whole" {
+  expect fully_treated(900).columns() == "500.05 158.87 64.50 333.33 1056.75"
+  expect fully_treated(1000).columns() == "500.05 158.87 86.00 370.37 1115.29"
+  expect fully_treated(1001).columns() == "500.05 317.74 86.00 370.74 1274.53"
+}
+
+test "a mix's extra cost is rounded once, with half a cent going up" {
+  expect mix_cost(0.01, Pour { ..wall(), area_sq_ft: 27, thickness_in: 6 }) == 0.01
+  expect mix_cost(0.01, Pour { ..wall(), area_sq_ft: 27, thickness_in: 5.999 }) == 0
+}
+
+test "bills add up by column" {
+  expect sum([fully_treated(900), fully_treated(1001)]).columns()
+    == "1000.10 476.61 150.50 704.07 2331.28"
+  expect sum([]).total == 0
+}
+
+test "an amount that's too large is refused" {
+  expect fully_treated(Int.max_value()) fails TooLarge {}
+  largest = Bill(Usd.units(Int.max_value()), 0, 0, 0)
+  expect sum([largest, Bill(0, 0.01, 0, 0)]) fails TooLarge {}
+}
