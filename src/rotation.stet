@@ -1,0 +1,91 @@
+// One set of forms, as it moves from pour to pour.
+import ./bill { Bill, Usage, WholeDays }
+import ./calendar { Hour, day_of }
+import ./cure { Refusal, Release, Setup, Site }
+import ./job { FormSet, Pour, Treatment, WholeHours }
+
+pub data Booking {
+  pour: Pour,
+  treatment: Treatment,
+  placed: Hour,
+  release: Release,
+  rent_days: WholeDays,
+  bill: Bill,
+}
+
+pub type Rotation { pub readonly forms: FormSet, pub readonly bookings: List<Booking> = [] }
+  // Forms come off only when the weakest layer is strong enough, and the gap is acceptable.
+  claim every booking in @bookings {
+    cure.every_layer_is_strong(
+      booking.release.section,
+      booking.treatment.properties(),
+      booking.pour,
+    ) and cure.every_gap_is_acceptable(booking.release.section, booking.pour)
+  }
+  // The set serves one pour at a time, and has time to move between them.
+  claim every booking in @bookings { booking.placed < booking.release.hour }
+  claim every later in 0..@bookings.size {
+    every earlier in 0..later {
+      @bookings[earlier].release.hour + @forms.move_hours <= @bookings[later].placed
+    }
+  }
+  // The days charged are exactly the calendar days for which the set is held.
+  claim @bookings.sum(booking => booking.rent_days) == days_held(@bookings)
+  claim every booking in @bookings {
+    booking.bill.form_rent == @forms.rent_per_day * booking.rent_days
+  }
+
+pub spec fn days_held(bookings: [Booking]) -> Int {
+  if bookings.size == 0 { return 0 }
+  bookings[bookings.size - 1].release.hour.floor_div(24) - bookings[0].placed.floor_div(24) + 1
+}
+
+pub fn Rotation.new(forms: FormSet) -> Rotation { Rotation { forms } }
+
+// When the set came off its latest pour, if it has had one.
+pub fn Rotation.freed(self) -> Hour? { @bookings.last()?.release.hour }
+
+// Gives the set its next pour.
+pub fn Rotation.book(edit self, site: Site, pour: Pour, treatment: Treatment) {
+  freed = @freed()
+  placed = placing_hour(site, @forms, pour, freed)
+  release = cure.release(site, Setup { pour, forms: @forms, treatment }, placed)
+  used = usage(freed, placed, release.hour, release.fuel_hours)
+  charges = bill.for_pour(pour, @forms, treatment, used)
+  @bookings.push(Booking {
+    pour,
+    treatment,
+    placed,
+    release,
+    rent_days: used.rent_days,
+    bill: charges,
+  })
+}
+
+// A pour is placed at its own hour, on the first working day that it and the forms are both ready.
+pub fn placing_hour(site: Site, forms: FormSet, pour: Pour, freed: Hour?) -> Hour {
+  claim if succeeds and freed is some(hour) { hour + forms.move_hours <= result }
+
+  earliest = pour.earliest.day_number()
+  first_day = if freed is some(hour) { max(earliest, day_of(hour)) } else { earliest }
+  for day in first_day..=site.forecast.last_day {
+    placed = calendar.hour_on(day, pour.hour)
+    is_moving = freed is some(hour) and placed - hour < forms.move_hours
+    if not is_moving and site.crew.works_on(day) { return placed }
+  }
+
+  fail Refusal.after_forecast
+}
+
+// The previous pour paid through the day that it freed the forms, so this one pays from the next,
+// including any days that the set stood waiting.
+pub fn usage(freed: Hour?, placed: Hour, released: Hour, fuel_hours: WholeHours) -> Usage {
+  require (freed else placed) <= placed <= released
+
+  paid_through: Int = if freed is some(hour) { day_of(hour) } else { day_of(placed) - 1 }
+  Usage {
+    rent_days: day_of(released) - paid_through,
+    curing_days: day_of(released) - day_of(placed) + 1,
+    fuel_hours,
+  }
+}

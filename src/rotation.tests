@@ -1,0 +1,66 @@
+import ./calendar { Crew }
+import ./samples { january, january_at, panels, steady, untreated, wall }
+
+fn weekday_site() -> Site {
+  crew = Crew {
+    days: [:mon, :tue, :wed, :thu, :fri],
+    holidays: [january(18)],
+    strips_from: 7,
+    strips_until: 7,
+  }
+
+  Site { forecast: steady(60.0), crew }
+}
+
+fn placed_after(freed: Hour?, move_hours: Int) -> Hour {
+  placing_hour(weekday_site(), FormSet { ..panels(), move_hours }, wall(), freed)
+}
+
+test "a pour waits for its date, the forms, their move and the crew" {
+  expect placed_after(none, 99) == january_at(4, 8)
+  expect placed_after(january_at(1, 0), 0) == january_at(4, 8)
+  expect placed_after(january_at(5, 8), 0) == january_at(5, 8)
+  expect placed_after(january_at(5, 9), 0) == january_at(6, 8)
+  expect placed_after(january_at(5, 7), 25) == january_at(6, 8)
+  expect placed_after(january_at(5, 7), 26) == january_at(7, 8)
+  expect placed_after(january_at(15, 9), 0) == january_at(19, 8)
+  expect placed_after(january_at(29, 9), 0) fails Refusal.after_forecast
+  expect placed_after(january_at(5, 7), Int.max_value()) fails Refusal.after_forecast
+}
+
+test "any part of a calendar day is a whole day" {
+  expect usage(none, january_at(4, 0), january_at(4, 23), 0).rent_days == 1
+  expect usage(none, january_at(4, 23), january_at(5, 0), 0).rent_days == 2
+  expect usage(january_at(4, 1), january_at(4, 2), january_at(4, 23), 0)
+    == Usage { rent_days: 0, curing_days: 1, fuel_hours: 0 }
+}
+
+test "a day that two pours share is charged once, and idle days go to the pour that follows" {
+  var rotation = Rotation(panels())
+  for day in [4, 4, 19] {
+    rotation.book(
+      weekday_site(),
+      Pour { ..wall(), earliest: january(day), required_psi: 1500.0 },
+      untreated(),
+    )
+  }
+
+  expect rotation.bookings.map(
+    booking => (booking.placed, booking.release.hour, "{booking.bill.total}")
+  )
+    == [
+      (january_at(4, 8), january_at(6, 7), "300.03"),
+      (january_at(6, 8), january_at(8, 7), "200.02"),
+      (january_at(19, 8), january_at(21, 7), "1300.13"),
+    ]
+}
+
+test "a pour that's refused isn't booked" {
+  var rotation = Rotation(panels())
+  expect rotation.book(
+    weekday_site(),
+    Pour { ..wall(), required_psi: 9000.0 },
+    untreated(),
+  ) fails Refusal.weak_mix
+  expect rotation.freed() is none
+}
