@@ -45,6 +45,23 @@ pub fn Rotation.new(forms: FormSet) -> Rotation { Rotation { forms } }
 // When the set came off its latest pour, if it has had one.
 pub fn Rotation.freed(self) -> Hour? { @bookings.last()?.release.hour }
 
+pub fn Rotation.sums(self) -> Bill {
+  claim if succeeds { result.total == @bookings.sum(booking => booking.bill.total) }
+
+  // However the days are split among the pours, the rent is what the yard would charge.
+  claim if succeeds {
+    result.form_rent == @forms.rent_per_day * days_held(@bookings)
+  }
+
+  proof sum_scaled(
+    @bookings,
+    @forms.rent_per_day.units,
+    booking => booking.rent_days,
+    booking => booking.bill.form_rent.units,
+  )
+  bill.sum(@bookings.map(booking => booking.bill))
+}
+
 // Gives the set its next pour.
 pub fn Rotation.book(edit self, site: Site, pour: Pour, treatment: Treatment) {
   freed = @freed()

@@ -46,6 +46,10 @@ pub fn Section.new(thickness_in: F64, placed_f: F64) -> Section {
   Section { temperatures: [placed_f; layer_count], widths_ft, links }
 }
 
+pub fn Section.warmest_f(self) -> F64 { @temperatures.max() else never }
+pub fn Section.coldest_f(self) -> F64 { @temperatures.min() else never }
+pub fn Section.least_lab_hours(self) -> F64 { @lab_hours.min() else never }
+
 pub fn Section.advance_hour(edit self, mix: Mix, front: Exposure, back: Exposure) {
   hours = 1.0 / F64(steps_per_hour)
   for _ in 0..steps_per_hour {

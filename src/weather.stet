@@ -21,7 +21,7 @@ pub type Forecast { pub readonly first_day: Day, pub readonly last_day: Day, hou
 pub type ForecastError = empty | out_of_sequence(previous: Date, found: Date)
 
 pub ForecastError is Shown {
-  fn text(self) -> LogLine {
+  fn text(self) -> Text {
     match self {
       :empty => "the forecast has no days"
       :out_of_sequence(previous, found) =>

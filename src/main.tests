@@ -1,0 +1,87 @@
+// These tests run the real main on a simulated machine.
+import server/scenarios { CommandResult, run_command, write_file }
+import ./samples { january }
+
+// This job's mixes give off no heat, and its weather is the lab's 73 F. So its release dates can be
+// read off the lab curves, and its costs worked out by hand.
+const lab_job: Str = embed "../test/lab.json"
+
+fn lab_weather(first_day: Int, last_day: Int) -> Text {
+  rows = january(first_day).through(january(last_day)).map(date => "{date},73,73,0\n")
+  "date,low_f,high_f,wind_mph\n{rows.join("")}"
+}
+
+fn with_tool(scene: fn()) {
+  forecast = lab_weather(4, 20)
+  files: [(Str, [u8])] = [("job", lab_job), ("weather", forecast)]
+  scenarios.run(main, autostart: false, files: files, scene)
+}
+
+fn refusal(message: Str) -> CommandResult {
+  CommandResult { exit_code: 2, stderr: "formwork: {message}\n" }
+}
+
+test "a job's whole report" with scenarios {
+  expected = """
+    RELEASE DATES
+    Pour  Forms   Placed                Released              Weakest psi  Gap F
+    A     panels  Mon 2027-01-04 08:00  Wed 2027-01-06 08:00        2,001    0.0
+    B     panels  Thu 2027-01-07 08:00  Sun 2027-01-10 10:00        1,512    0.0
+    Roof  tables  Tue 2027-01-05 06:00  Thu 2027-01-07 09:00        1,000    0.0
+
+    FORM RENT ($)
+    Forms   From        Through     Days  Per day      Rent
+    panels  2027-01-04  2027-01-10     7   400.01  2,800.07
+    tables  2027-01-05  2027-01-07     3    50.00    150.00
+
+    COSTS ($)
+    Pour   Mix   Blanket  Heater  Days      Rent  Heating  Blankets  Mix extra     Total
+    A      fast  none     none       3  1,200.03     0.00      0.00      74.07  1,274.10
+    B      slow  none     none       4  1,600.04     0.00      0.00       0.00  1,600.04
+    Roof   slow  none     none       3    150.00     0.00      0.00       0.00    150.00
+    Total                               2,950.07     0.00      0.00      74.07  3,024.14
+
+    """
+
+  with_tool(() => {
+    expect run_command("job weather") == CommandResult { stdout: expected }
+  })
+}
+
+test "a pour outside the forecast gets reasons, and no plan" with scenarios {
+  (first_day, last_day, pour, reason) = each(
+    (5, 20, "A", "would be placed before the forecast begins"),
+    (4, 6, "B", "can't be placed before the forecast ends"),
+    (4, 7, "B", "is still in its forms when the forecast ends"),
+  )
+
+  stderr = """
+    formwork: no treatment works for pour {pour}
+      mix slow, blanket none, heater none: {reason}
+      mix fast, blanket none, heater none: {reason}
+
+    """
+
+  with_tool(() => {
+    write_file("weather", lab_weather(first_day, last_day))
+    expect run_command("job weather") == CommandResult { exit_code: 1, stderr }
+  })
+}
+
+test "bad input is refused, with the file and the place" with scenarios {
+  with_tool(() => {
+    expect run_command("job nowhere") == refusal(`"nowhere": no such file or folder`)
+    expect run_command("job").exit_code == 2
+
+    write_file("bad", lab_job.replace("400.01", "$400.01"))
+    expect run_command("bad weather")
+      == refusal("bad: must be JSON, but has a syntax error at line 3, column 40")
+
+    write_file("bad", lab_job.replace("400.01", "90000000000000000"))
+    expect run_command("bad weather") == refusal("a cost is too large to count in cents")
+
+    write_file("bad", lab_weather(4, 20).replace("01-06", "01-07"))
+    expect run_command("job bad")
+      == refusal("bad: 2027-01-07 follows 2027-01-05, but each day must be listed once, in order")
+  })
+}

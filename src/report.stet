@@ -1,0 +1,92 @@
+// Lays a plan out as tables for people to read.
+import unicode { Align }
+import ./bill { Bill }
+import ./calendar
+import ./job { Usd }
+import ./mix { Mix }
+import ./plan { Plan }
+import ./section { Section }
+
+pub fn text(plan: Plan) -> Text {
+  [release_dates(plan), form_rent(plan), costs(plan)].join("\n")
+}
+
+// The first `text_columns` are aligned left, and the numbers after them right.
+fn titled_table(title: Str, text_columns: Size, rows: [List<Text>]) -> Text {
+  alignments = List.filled_by(rows[0].size, column => if column < text_columns {
+    Align.left
+  } else {
+    Align.right
+  })
+
+  "{title}\n{unicode.format_table(rows, alignments)}"
+}
+
+fn dollars(amount: Usd) -> Text { amount.text().with_commas() }
+
+// Rounded down, so that strength is never overstated.
+pub fn weakest_psi(section: Section, mix: Mix) -> Text {
+  mix.psi_at(section.least_lab_hours()).floor().to_fixed(0)
+}
+
+pub fn gap(section: Section) -> Text { (section.warmest_f() - section.coldest_f()).to_fixed(1) }
+
+fn release_dates(plan: Plan) -> Text {
+  var rows: List<List<Text>> = [["Pour", "Forms", "Placed", "Released", "Weakest psi", "Gap F"]]
+  for set in plan.sets {
+    for booking in set.rotation.bookings {
+      rows.push([
+        booking.pour.name,
+        set.rotation.forms.name,
+        calendar.describe(booking.placed),
+        calendar.describe(booking.release.hour),
+        weakest_psi(booking.release.section, booking.treatment.properties()).with_commas(),
+        gap(booking.release.section),
+      ])
+    }
+  }
+
+  titled_table("RELEASE DATES", 4, rows)
+}
+
+fn form_rent(plan: Plan) -> Text {
+  var rows: List<List<Text>> = [["Forms", "From", "Through", "Days", "Per day", "Rent"]]
+  for set in plan.sets {
+    (forms, bookings) = (set.rotation.forms, set.rotation.bookings)
+    rows.push([
+      forms.name,
+      "{calendar.date_of(bookings[0].placed)}",
+      "{calendar.date_of(bookings[bookings.size - 1].release.hour)}",
+      "{bookings.sum(booking => booking.rent_days)}",
+      dollars(forms.rent_per_day),
+      dollars(set.rotation.sums().form_rent),
+    ])
+  }
+
+  titled_table("FORM RENT ($)", 3, rows)
+}
+
+fn costs(plan: Plan) -> Text {
+  var rows: List<List<Text>> = [["Pour", "Mix", "Blanket", "Heater", "Days"] + cost_headings]
+  for set in plan.sets {
+    for booking in set.rotation.bookings {
+      rows.push(
+        [booking.pour.name]
+          + booking.treatment.names()
+          + ["{booking.rent_days}"]
+          + cost_cells(booking.bill)
+      )
+    }
+  }
+
+  rows.push(["Total", "", "", "", ""] + cost_cells(plan.sums))
+  titled_table("COSTS ($)", 4, rows)
+}
+
+const cost_headings: List<Text> = ["Rent", "Heating", "Blankets", "Mix extra", "Total"]
+
+fn cost_cells(bill: Bill) -> List<Text> {
+  [bill.form_rent, bill.heating, bill.blankets, bill.mix_extra, bill.total].map(
+    amount => dollars(amount)
+  )
+}
