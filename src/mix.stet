@@ -51,6 +51,14 @@ pub fn Mix.aging_rate(self, temperature_f: F64) -> F64 {
   (@activation_k * (1.0 / kelvin(@lab_f) - 1.0 / kelvin(temperature_f))).exp()
 }
 
+// The maturity method overstates the strength of concrete that cures hot, so heat beyond this earns
+// no more credit toward strength. It still speeds the release of heat.
+const warmest_credited_f = 110.0
+
+// The most lab hours that one hour can add toward strength. A lab curve holds at the lab's own
+// temperature, however warm that was.
+pub fn Mix.max_credited_rate(self) -> F64 { @aging_rate(max(warmest_credited_f, @lab_f)) }
+
 // Follows straight lines from the set through the lab's results, and stays level after the last.
 pub fn Mix.psi_at(self, lab_hours: F64) -> F64 {
   if lab_hours <= @set_hours { return 0.0 }

@@ -24,9 +24,10 @@ pub fn Exposure.new(air_f: F64, wind_mph: F64, r_value: F64) -> Exposure {
 // One square foot of a pour. The first and last layers lie on its two faces.
 pub type Section {
   pub readonly temperatures: Layers,
-  pub readonly lab_hours: Layers = [0.0; layer_count],
-  heat_given_off: Layers = [0.0; layer_count],  // Btu per cubic foot
-  last_change: Layers = [0.0; layer_count],     // degrees, over the latest step
+  pub readonly lab_hours: Layers = [0.0; layer_count],  // the age that counts toward strength
+  heat_hours: Layers = [0.0; layer_count],              // the age that counts toward heat
+  heat_given_off: Layers = [0.0; layer_count],          // Btu per cubic foot
+  last_change: Layers = [0.0; layer_count],             // degrees, over the latest step
   widths_ft: Layers,
   links: [F64; layer_count - 1],  // the conductance from each layer to the next
 }
@@ -62,11 +63,14 @@ pub fn Section.advance_hour(edit self, mix: Mix, front: Exposure, back: Exposure
 
 // Ages each layer at its own temperature, and warms it by the heat that this releases.
 fn Section.hydrate(edit self, mix: Mix, hours: F64) {
+  max_credited_rate = mix.max_credited_rate()
   for layer in 0..layer_count {
     // The temperature at the start of the step would lag behind a core that's heating quickly.
     midway_f = @temperatures[layer] + @last_change[layer] / 2.0
-    @lab_hours[layer] += mix.aging_rate(midway_f) * hours
-    heat = mix.heat_at(@lab_hours[layer])
+    rate = mix.aging_rate(midway_f)
+    @lab_hours[layer] += min(rate, max_credited_rate) * hours
+    @heat_hours[layer] += rate * hours
+    heat = mix.heat_at(@heat_hours[layer])
     @temperatures[layer] += (heat - @heat_given_off[layer]) / heat_capacity
     @heat_given_off[layer] = heat
   }

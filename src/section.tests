@@ -16,9 +16,18 @@ expect is_near(1.0 / Exposure(20.0, 15.0, 5.0).conductance, 5.17, 0.01)
 test "a sealed pour keeps all the heat that its cement gives off" {
   sealed = Exposure { air_f: 0.0, conductance: 0.0 }
   section = Section(each(1.0, 12.0, 120.0), 60.0).after(200, standard_mix(), sealed, sealed)
-  rise = standard_mix().heat_at(section.lab_hours[core]) / 36.0
+  rise = standard_mix().heat_at(section.heat_hours[core]) / 36.0
   expect rise > 90.0
   expect section.temperatures.all(temperature => is_near(temperature, 60.0 + rise, 1e-6))
+}
+
+// An hour at 100 F is worth 2.26 in the lab, one at 110 F is worth 3.00, and one at 140 F, 6.60.
+test "warmth above 110 F speeds the heat, and earns no more strength" {
+  (temperature, for_strength, for_heat) = each((100.0, 2.26, 2.26), (140.0, 3.0, 6.6))
+  air = Exposure(temperature, 0.0, 0.0)
+  section = Section(12.0, temperature).after(1, inert_mix(), air, air)
+  expect is_near(section.lab_hours[core], for_strength, 0.01)
+  expect is_near(section.heat_hours[core], for_heat, 0.01)
 }
 
 // This is the textbook's series for a plane wall, whose first term at a Biot number of 1 has the
@@ -73,6 +82,6 @@ test "the faces and the core agree with a much finer solver" {
   (temperatures, ages) = reference(inches, hours, front, back)
   for (layer, fine_layer) in [(0, 0), (core, 20), (layer_count - 1, 40)] {
     expect is_near(section.temperatures[layer], temperatures[fine_layer], 1.0)
-    expect is_near(section.lab_hours[layer] / ages[fine_layer], 1.0, 0.03)
+    expect is_near(section.heat_hours[layer] / ages[fine_layer], 1.0, 0.03)
   }
 }
