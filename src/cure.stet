@@ -17,7 +17,7 @@ pub data Setup { pour: read Pour, forms: read FormSet, treatment: read Treatment
 // heater burned, in hours at full fire.
 pub data Release { hour: Hour, section: Section, fuel_hours: WholeHours }
 
-pub table Refusal | reason: LogLine {
+pub table Refusal | reason: Str {
   weak_mix        | "the lab curve never reaches the required strength"
   freezes         | "freezes before it has 500 psi"
   before_forecast | "would be placed before the forecast begins"

@@ -40,8 +40,7 @@ fn output_for(options: Options) -> Text {
 fn report_no_plan(failure: NoPlan) -> u8 {
   Log.line("formwork: no treatment works for pour {failure.pour}")
   for (treatment, refusal) in failure.refusals {
-    names = treatment.names()
-    Log.line("  mix {names[0]}, blanket {names[1]}, heater {names[2]}: {refusal.reason}")
+    Log.line("  {system.unquoted_line(report.explain(treatment, refusal))}")
   }
 
   1

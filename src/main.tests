@@ -5,6 +5,7 @@ import ./samples { january }
 // This job's mixes give off no heat, and its weather is the lab's 73 F. So its release dates can be
 // read off the lab curves, and its costs worked out by hand.
 const lab_job: Str = embed "../test/lab.json"
+const lab_report: Str = embed "../test/lab.out"
 
 fn lab_weather(first_day: Int, last_day: Int) -> Text {
   rows = january(first_day).through(january(last_day)).map(date => "{date},73,73,0\n")
@@ -22,29 +23,19 @@ fn refusal(message: Str) -> CommandResult {
 }
 
 test "a job's whole report" with scenarios {
-  expected = """
-    RELEASE DATES
-    Pour  Forms   Placed                Released              Weakest psi  Gap F
-    A     panels  Mon 2027-01-04 08:00  Wed 2027-01-06 08:00        2,001    0.0
-    B     panels  Thu 2027-01-07 08:00  Sun 2027-01-10 10:00        1,512    0.0
-    Roof  tables  Tue 2027-01-05 06:00  Thu 2027-01-07 09:00        1,000    0.0
-
-    FORM RENT ($)
-    Forms   From        Through     Days  Per day      Rent
-    panels  2027-01-04  2027-01-10     7   400.01  2,800.07
-    tables  2027-01-05  2027-01-07     3    50.00    150.00
-
-    COSTS ($)
-    Pour   Mix   Blanket  Heater  Days      Rent  Heating  Blankets  Mix extra     Total
-    A      fast  none     none       3  1,200.03     0.00      0.00      74.07  1,274.10
-    B      slow  none     none       4  1,600.04     0.00      0.00       0.00  1,600.04
-    Roof   slow  none     none       3    150.00     0.00      0.00       0.00    150.00
-    Total                               2,950.07     0.00      0.00      74.07  3,024.14
-
-    """
-
   with_tool(() => {
-    expect run_command("job weather") == CommandResult { stdout: expected }
+    expect run_command("job weather") == CommandResult { stdout: lab_report }
+  })
+}
+
+test "options that fail, or leave no time for a later pour, say so" with scenarios {
+  with_tool(() => {
+    write_file("weather", lab_weather(4, 9))
+    lines = run_command("job weather").stdout.lines().map(line => Text(line))
+    expect lines[2].ends_with("2,000.05  stuck")
+    expect lines[7].starts_with("*  fast")
+    expect lines[8]
+      == "x  mix slow, blanket none, heater none: is still in its forms when the forecast ends"
   })
 }
 

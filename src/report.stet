@@ -1,15 +1,32 @@
 // Lays a plan out as tables for people to read.
+import printf
 import unicode { Align }
 import ./bill { Bill }
 import ./calendar
-import ./job { Usd }
+import ./cure { Refusal }
+import ./job { Treatment, Usd }
 import ./mix { Mix }
 import ./plan { Plan }
+import ./rotation { Booking }
+import ./search { Comparison }
 import ./section { Section }
 
 pub fn text(plan: Plan) -> Text {
-  [release_dates(plan), form_rent(plan), costs(plan)].join("\n")
+  var tables = List<Text>()
+  for set in plan.sets {
+    for index, booking in set.rotation.bookings {
+      tables.push(options(booking, set.comparisons[index]))
+    }
+  }
+
+  (tables + [legend, release_dates(plan), form_rent(plan), costs(plan)]).join("\n")
 }
+
+const legend = """
+  * marks the plan's choice. "Job" is what another choice would add to the whole job,
+  counting its effect on later pours, or "stuck" if they couldn't all be done.
+
+  """
 
 // The first `text_columns` are aligned left, and the numbers after them right.
 fn titled_table(title: Str, text_columns: Size, rows: [List<Text>]) -> Text {
@@ -30,6 +47,36 @@ pub fn weakest_psi(section: Section, mix: Mix) -> Text {
 }
 
 pub fn gap(section: Section) -> Text { (section.warmest_f() - section.coldest_f()).to_fixed(1) }
+
+fn options(booking: Booking, comparison: Comparison) -> Text {
+  var rows: List<List<Text>> = [
+    ["", "Mix", "Blanket", "Heater", "Released"] + cost_headings + ["Job"],
+  ]
+  var ruled_out = ""
+  for index, (treatment, outcome) in comparison.options {
+    match outcome {
+      :works(quote) => {
+        mark = if index == comparison.chosen { "*" } else { "" }
+        added =
+          quote.with_later_pours.map(cost => "+{dollars(cost - comparison.least)}") else "stuck"
+        released = calendar.describe(quote.released)
+        rows.push([mark] + treatment.names() + [released] + cost_cells(quote.bill) + [added])
+      }
+      :refused(refusal) => ruled_out.add("x  {explain(treatment, refusal)}\n")
+    }
+  }
+
+  name = printf.replace_control_chars(booking.pour.name)
+  titled_table("OPTIONS ($) for {name}, placed {calendar.describe(booking.placed)}", 5, rows)
+    + ruled_out
+}
+
+pub fn explain(treatment: Treatment, refusal: Refusal) -> Text {
+  names = treatment.names()
+  printf.replace_control_chars(
+    "mix {names[0]}, blanket {names[1]}, heater {names[2]}: {refusal.reason}"
+  )
+}
 
 fn release_dates(plan: Plan) -> Text {
   var rows: List<List<Text>> = [["Pour", "Forms", "Placed", "Released", "Weakest psi", "Gap F"]]
