@@ -1,10 +1,11 @@
-// formwork JOB WEATHER
+// formwork JOB WEATHER [--csv SHEET]
 //
 // Reads the two files and prints the plan. No other module uses a port.
 import cli
 import io
 import system
 import ./bill { TooLarge }
+import ./export
 import ./job { Job }
 import ./plan { Plan }
 import ./report
@@ -15,9 +16,12 @@ import ./weather { Forecast }
 data Options {
   job: cli.File,      // the pours, mixes and prices, as JSON
   weather: cli.File,  // the forecast, as CSV with date, low_f, high_f and wind_mph
+  csv: Sheet?,        // print a spreadsheet in place of the report
 }
 
-Options is cli.Cli { job as "JOB", weather as "WEATHER" }
+type Sheet = | hours
+
+Options is cli.Cli { job as "JOB", weather as "WEATHER", csv as "--csv" }
 
 type BadInput { message: LogLine }
 
@@ -34,7 +38,11 @@ fn read_forecast(file: cli.File) -> Forecast {
 }
 
 fn output_for(options: Options) -> Text {
-  report.text(Plan(read_job(options.job), read_forecast(options.weather)))
+  plan = Plan(read_job(options.job), read_forecast(options.weather))
+  match options.csv {
+    none => report.text(plan)
+    some(:hours) => export.hours(plan)
+  }
 }
 
 fn report_no_plan(failure: NoPlan) -> u8 {

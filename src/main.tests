@@ -76,3 +76,15 @@ test "bad input is refused, with the file and the place" with scenarios {
       == refusal("bad: 2027-01-07 follows 2027-01-05, but each day must be listed once, in order")
   })
 }
+
+test "--csv hours has each hour from placing through release" with scenarios {
+  with_tool(() => {
+    sheet = run_command("job weather --csv hours").stdout
+    lines = sheet.lines()
+    expect lines.size == 1 + 49 + 75 + 52
+    expect lines[0] == "pour,time,outside_f,coldest_f,warmest_f,gap_f,weakest_psi"
+    expect lines[1] == "A,2027-01-04 08:00,73.0,73.0,73.0,0.0,0"
+    expect lines[48] == "A,2027-01-06 07:00,73.0,73.0,73.0,0.0,1953"
+    expect lines[49] == "A,2027-01-06 08:00,73.0,73.0,73.0,0.0,2001"
+  })
+}
