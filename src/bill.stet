@@ -25,6 +25,9 @@ fn Bill.new(form_rent: Price, heating: Price, blankets: Price, mix_extra: Price)
   Bill { form_rent, heating, blankets, mix_extra, total }
 }
 
+// In the order that they're printed.
+pub fn Bill.amounts(self) -> [Price; 5] { [@form_rent, @heating, @blankets, @mix_extra, @total] }
+
 pub fn for_pour(pour: Pour, forms: FormSet, treatment: Treatment, usage: Usage) -> Bill {
   claim if succeeds { result.form_rent == forms.rent_per_day * usage.rent_days }
 

@@ -19,7 +19,7 @@ data Options {
   csv: Sheet?,        // print a spreadsheet in place of the report
 }
 
-type Sheet = | hours
+type Sheet = costs | hours
 
 Options is cli.Cli { job as "JOB", weather as "WEATHER", csv as "--csv" }
 
@@ -41,6 +41,7 @@ fn output_for(options: Options) -> Text {
   plan = Plan(read_job(options.job), read_forecast(options.weather))
   match options.csv {
     none => report.text(plan)
+    some(:costs) => export.costs(plan)
     some(:hours) => export.hours(plan)
   }
 }

@@ -88,3 +88,18 @@ test "--csv hours has each hour from placing through release" with scenarios {
     expect lines[49] == "A,2027-01-06 08:00,73.0,73.0,73.0,0.0,2001"
   })
 }
+
+test "--csv costs has a row for each pour, and no name can run as a formula" with scenarios {
+  stdout = """
+    pour,forms,mix,blanket,heater,placed,released,rent_days,form_rent,heating,blankets,mix_extra,total
+    A,panels,fast,none,none,2027-01-04 08:00,2027-01-06 08:00,3,1200.03,0.00,0.00,74.07,1274.10
+    "B, east",panels,slow,none,none,2027-01-07 08:00,2027-01-10 10:00,4,1600.04,0.00,0.00,0.00,1600.04
+    "'=Roof","tables","slow","none","none","2027-01-05 06:00","2027-01-07 09:00","3","150.00","0.00","0.00","0.00","150.00"
+
+    """
+
+  with_tool(() => {
+    write_file("job", lab_job.replace(`"B"`, `"B, east"`).replace("Roof", "=Roof"))
+    expect run_command("job weather --csv costs") == CommandResult { stdout }
+  })
+}

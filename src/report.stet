@@ -132,8 +132,4 @@ fn costs(plan: Plan) -> Text {
 
 const cost_headings: List<Text> = ["Rent", "Heating", "Blankets", "Mix extra", "Total"]
 
-fn cost_cells(bill: Bill) -> List<Text> {
-  [bill.form_rent, bill.heating, bill.blankets, bill.mix_extra, bill.total].map(
-    amount => dollars(amount)
-  )
-}
+fn cost_cells(bill: Bill) -> List<Text> { bill.amounts().map(amount => dollars(amount)) }
