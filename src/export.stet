@@ -38,7 +38,7 @@ pub fn hours(plan: Plan) -> Text {
           snapshot.outside.temperature_f.to_fixed(1),
           snapshot.section.coldest_f().to_fixed(1),
           snapshot.section.warmest_f().to_fixed(1),
-          report.gap(snapshot.section),
+          snapshot.section.gap_f().to_fixed(1),
           report.weakest_psi(snapshot.section, booking.treatment.properties()),
         ])
       }

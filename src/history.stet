@@ -3,7 +3,7 @@ import ./calendar { Hour }
 import ./cure { Setup }
 import ./job { FormSet }
 import ./rotation { Booking }
-import ./section { Section }
+import ./section { Exposure, Section }
 import ./weather { Air, Forecast }
 
 pub data Snapshot { hour: Hour, outside: Air, section: Section }
@@ -17,6 +17,22 @@ pub fn in_forms(forecast: Forecast, forms: FormSet, booking: Booking) -> List<Sn
   for hour in booking.placed..=booking.release.hour {
     if hour > booking.placed { _ = setup.advance(edit section, forecast, hour - 1) }
     snapshots.push(Snapshot { hour, outside: forecast.air_at(hour), section })
+  }
+
+  snapshots
+}
+
+// The hours after release with both faces open to the air, as far as the forecast goes.
+pub fn left_bare(forecast: Forecast, booking: Booking, hours: Size) -> List<Snapshot> {
+  require forecast.first_hour() <= booking.release.hour
+
+  released = booking.release.hour
+  var section = booking.release.section, snapshots = List<Snapshot>()
+  for start in released..min(released + hours, forecast.last_hour()) {
+    air = forecast.air_at(start)
+    bare = Exposure(air.temperature_f, air.wind_mph, 0.0)
+    section.advance_hour(booking.treatment.properties(), bare, bare)
+    snapshots.push(Snapshot { hour: start + 1, outside: forecast.air_at(start + 1), section })
   }
 
   snapshots

@@ -39,10 +39,16 @@ fn read_forecast(file: cli.File) -> Forecast {
 
 fn output_for(options: Options) -> Text {
   plan = Plan(read_job(options.job), read_forecast(options.weather))
-  match options.csv {
-    none => report.text(plan)
-    some(:costs) => export.costs(plan)
-    some(:hours) => export.hours(plan)
+  sheet = options.csv else return report.text(plan)
+
+  // A spreadsheet has no place for the warnings, so they go to standard error.
+  for line in report.warning_lines(plan) {
+    Log.line("formwork: warning: {system.unquoted_line(line)}")
+  }
+
+  match sheet {
+    :costs => export.costs(plan)
+    :hours => export.hours(plan)
   }
 }
 

@@ -1,11 +1,13 @@
 // These tests run the real main on a simulated machine.
 import server/scenarios { CommandResult, run_command, write_file }
-import ./samples { january }
+import ./samples { example_job, january }
 
 // This job's mixes give off no heat, and its weather is the lab's 73 F. So its release dates can be
 // read off the lab curves, and its costs worked out by hand.
 const lab_job: Str = embed "../test/lab.json"
 const lab_report: Str = embed "../test/lab.out"
+
+const example_weather: Str = embed "../examples/weather.csv"
 
 fn lab_weather(first_day: Int, last_day: Int) -> Text {
   rows = january(first_day).through(january(last_day)).map(date => "{date},73,73,0\n")
@@ -101,5 +103,14 @@ test "--csv costs has a row for each pour, and no name can run as a formula" wit
   with_tool(() => {
     write_file("job", lab_job.replace(`"B"`, `"B, east"`).replace("Roof", "=Roof"))
     expect run_command("job weather --csv costs") == CommandResult { stdout }
+  })
+}
+
+test "warnings end the report, or go to standard error beside a spreadsheet" with scenarios {
+  warning = "Abutment: if left bare, the gap reaches 50.7 F on Wed 2027-01-20 06:00\n"
+  files: [(Str, [u8])] = [("job", example_job), ("weather", example_weather)]
+  scenarios.run(main, autostart: false, files: files, () => {
+    expect run_command("job weather").stdout.ends_with("\nWARNINGS\n{warning}")
+    expect run_command("job weather --csv costs").stderr == "formwork: warning: {warning}"
   })
 }

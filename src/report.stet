@@ -10,6 +10,7 @@ import ./plan { Plan }
 import ./rotation { Booking }
 import ./search { Comparison }
 import ./section { Section }
+import ./warnings
 
 pub fn text(plan: Plan) -> Text {
   var tables = List<Text>()
@@ -19,7 +20,23 @@ pub fn text(plan: Plan) -> Text {
     }
   }
 
-  (tables + [legend, release_dates(plan), form_rent(plan), costs(plan)]).join("\n")
+  tables += [legend, release_dates(plan), form_rent(plan), costs(plan)]
+  lines = warning_lines(plan)
+  if not lines.is_empty() { tables.push("WARNINGS\n{lines.join("\n")}\n") }
+  tables.join("\n")
+}
+
+pub fn warning_lines(plan: Plan) -> List<Text> {
+  var lines = List<Text>()
+  for set in plan.sets {
+    for booking in set.rotation.bookings {
+      for warning in warnings.for_booking(plan.site.forecast, set.rotation.forms, booking) {
+        lines.push("{printf.replace_control_chars(booking.pour.name)}: {warning}")
+      }
+    }
+  }
+
+  lines
 }
 
 const legend = """
@@ -45,8 +62,6 @@ fn dollars(amount: Usd) -> Text { amount.text().with_commas() }
 pub fn weakest_psi(section: Section, mix: Mix) -> Text {
   mix.psi_at(section.least_lab_hours()).floor().to_fixed(0)
 }
-
-pub fn gap(section: Section) -> Text { (section.warmest_f() - section.coldest_f()).to_fixed(1) }
 
 fn options(booking: Booking, comparison: Comparison) -> Text {
   var rows: List<List<Text>> = [
@@ -88,7 +103,7 @@ fn release_dates(plan: Plan) -> Text {
         calendar.describe(booking.placed),
         calendar.describe(booking.release.hour),
         weakest_psi(booking.release.section, booking.treatment.properties()).with_commas(),
-        gap(booking.release.section),
+        booking.release.section.gap_f().to_fixed(1),
       ])
     }
   }

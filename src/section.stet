@@ -49,6 +49,7 @@ pub fn Section.new(thickness_in: F64, placed_f: F64) -> Section {
 
 pub fn Section.warmest_f(self) -> F64 { @temperatures.max() else never }
 pub fn Section.coldest_f(self) -> F64 { @temperatures.min() else never }
+pub fn Section.gap_f(self) -> F64 { @warmest_f() - @coldest_f() }
 pub fn Section.least_lab_hours(self) -> F64 { @lab_hours.min() else never }
 
 pub fn Section.advance_hour(edit self, mix: Mix, front: Exposure, back: Exposure) {

@@ -1,0 +1,70 @@
+// Finds harm that the release rules don't look at, so that a cheap plan doesn't hide it.
+import ./calendar { Hour }
+import ./cure
+import ./history { Snapshot }
+import ./job { FormSet, Pour }
+import ./rotation { Booking }
+import ./weather { Forecast }
+
+// ACI 301's limit, above which concrete may swell and crack years later.
+const max_temperature_f = 160.0
+
+const hours_watched_after_release = 24
+
+pub type Warning =
+  | overheats(temperature_f: F64, hour: Hour)
+  | gap_in_forms(gap_f: F64, hour: Hour)
+  | gap_when_bare(gap_f: F64, hour: Hour)
+  | frost_when_bare(hour: Hour)
+  | forecast_ends
+
+pub Warning is Shown {
+  fn text(self) -> Text {
+    match self {
+      :overheats(temperature_f, hour) =>
+        "the concrete passes {max_temperature_f} F, reaching {reading(temperature_f, hour)}"
+      :gap_in_forms(gap_f, hour) => "before release, the gap reaches {reading(gap_f, hour)}"
+      :gap_when_bare(gap_f, hour) => "if left bare, the gap reaches {reading(gap_f, hour)}"
+      :frost_when_bare(hour) =>
+        "if left bare, it freezes with under 500 psi on {calendar.describe(hour)}"
+      :forecast_ends => "the forecast ends too soon to check the day after release"
+    }
+  }
+}
+
+fn reading(degrees: F64, hour: Hour) -> Text {
+  "{degrees.to_fixed(1)} F on {calendar.describe(hour)}"
+}
+
+pub fn for_booking(forecast: Forecast, forms: FormSet, booking: Booking) -> List<Warning> {
+  var warnings = List<Warning>()
+  in_forms = history.in_forms(forecast, forms, booking)
+  if in_forms.max_by(snapshot => snapshot.section.warmest_f()) is some(peak)
+      and peak.section.warmest_f() > max_temperature_f {
+    warnings.push(:overheats(peak.section.warmest_f(), peak.hour))
+  }
+
+  if worst_gap(in_forms, booking.pour) is some((gap_f, hour)) {
+    warnings.push(:gap_in_forms(gap_f, hour))
+  }
+
+  bare = history.left_bare(forecast, booking, hours_watched_after_release)
+  if worst_gap(bare, booking.pour) is some((gap_f, hour)) {
+    warnings.push(:gap_when_bare(gap_f, hour))
+  }
+
+  mix = booking.treatment.properties()
+  if bare.first_where(snapshot => cure.is_frost_damaged(snapshot.section, mix)) is some(frozen) {
+    warnings.push(:frost_when_bare(frozen.hour))
+  }
+
+  if bare.size < hours_watched_after_release { warnings.push(:forecast_ends) }
+  warnings
+}
+
+// The widest gap and its hour, if it's over the pour's limit.
+fn worst_gap(snapshots: [Snapshot], pour: Pour) -> (F64, Hour)? {
+  widest = try snapshots.max_by(snapshot => snapshot.section.gap_f())
+  if cure.is_gap_acceptable(widest.section, pour) { return none }
+  (widest.section.gap_f(), widest.hour)
+}
