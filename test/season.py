@@ -1,0 +1,82 @@
+#!/usr/bin/env python3
+"""Plans a long job with the built program, and audits its spreadsheets against the rules."""
+import csv
+import json
+import math
+import os
+import random
+import subprocess
+import sys
+from datetime import date, datetime, timedelta
+from decimal import Decimal
+
+POURS = int(sys.argv[1]) if len(sys.argv) > 1 else 40
+START = date(2027, 11, 1)
+RENTS = {"walls": Decimal("385.17"), "decks": Decimal("612.49")}
+MOVE_HOURS = 16
+
+
+def write_inputs():
+    rng = random.Random(1)
+    with open("weather.csv", "w") as file:
+        file.write("date,low_f,high_f,wind_mph\n")
+        for day in range(POURS * 5 + 30):
+            low = round(38 - 25 * math.cos((day - 75) / 365 * math.tau)) + rng.randint(-8, 8)
+            file.write(f"{START + timedelta(day)},{low},{low + 16},{rng.randint(0, 20)}\n")
+
+    with open(os.path.join(os.path.dirname(__file__), "../examples/job.json")) as file:
+        job = json.load(file)
+    job["forms"] = [
+        {"name": name, "rent_per_day": float(rent), "r_value": 0.9, "move_hours": MOVE_HOURS}
+        for name, rent in RENTS.items()
+    ]
+    job["pours"] = [
+        {
+            "name": f"pour {number}",
+            "forms": ["walls", "decks"][number % 2],
+            "shape": ["wall", "deck"][number % 2],
+            "earliest": str(START + timedelta(number * 2)),
+            "thickness_in": rng.choice([6, 8, 12, 24, 48]),
+            "area_sq_ft": rng.randint(300, 3000),
+            "placed_f": 60,
+            "required_psi": rng.choice([1500, 2000, 3000]),
+            "max_gap_f": rng.choice([20, 35]),
+        }
+        for number in range(POURS)
+    ]
+    with open("job.json", "w") as file:
+        json.dump(job, file)
+    return job["pours"]
+
+
+def sheet(name):
+    command = [os.environ["PROGRAM"], "job.json", "weather.csv", "--csv", name]
+    result = subprocess.run(command, capture_output=True, text=True)
+    assert result.returncode == 0, result.stderr
+    return list(csv.DictReader(result.stdout.splitlines()))
+
+
+pours = write_inputs()
+costs = sheet("costs")
+last_hours = {row["pour"]: row for row in sheet("hours")}
+
+for pour in pours:
+    last = last_hours[pour["name"]]
+    assert int(last["weakest_psi"]) >= pour["required_psi"], last
+    assert float(last["gap_f"]) <= pour["max_gap_f"], last
+
+for row in costs:
+    assert row["released"] == last_hours[row["pour"]]["time"], row
+    parts = [Decimal(row[column]) for column in ("form_rent", "heating", "blankets", "mix_extra")]
+    assert sum(parts) == Decimal(row["total"]), row
+
+for forms, rent in RENTS.items():
+    rows = [row for row in costs if row["forms"] == forms]
+    assert [row["pour"] for row in rows] == [p["name"] for p in pours if p["forms"] == forms]
+    placed = [datetime.fromisoformat(row["placed"]) for row in rows]
+    released = [datetime.fromisoformat(row["released"]) for row in rows]
+    assert all(moment.weekday() < 5 for moment in placed + released)
+    for freed, filled in zip(released, placed[1:]):
+        assert freed + timedelta(hours=MOVE_HOURS) <= filled, (freed, filled)
+    days = (released[-1].date() - placed[0].date()).days + 1
+    assert sum(Decimal(row["form_rent"]) for row in rows) == rent * days, forms
