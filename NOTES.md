@@ -20,5 +20,29 @@ SPEC.md is a brief, so each of these is a decision that the owner may want to ch
 3. One set of forms never serves two pours at once.
 4. Rent is charged in whole days: every day that a set is held, and no day twice.
 5. Costs total to the cent.
-6. No plan lets fresh concrete freeze, or relies on weather that wasn't forecast.
+6. No plan lets fresh concrete freeze in its forms, or relies on weather that wasn't forecast.
 7. No other choice of mixes, blankets and heaters is cheaper than the plan.
+
+## Other rules
+- The gap is the warmest layer less the coldest, so it also counts a surface that's warmer than the
+  core. Strength, the gap and frost are judged on the hour.
+- Strength follows straight lines from the set through the lab's results, and never passes the last.
+- Concrete gains no strength below 32 F, and gains it no faster above 110 F (or the lab's
+  temperature, if that's higher), where the maturity method overstates it.
+- The air is coldest at 05:00 and warmest at 15:00, and follows a cosine between them. Every day has
+  24 hours, whatever the clocks do.
+- Concrete is placed only on working days. `move_hours` are hours on the clock, worked or not.
+- A day of rent that two pours share goes to the earlier, and idle days go to the later. A set with
+  no pours costs nothing.
+- Blankets and heaters stay from placing to release, and are rented for each calendar day of that.
+  Each pour rents its own, and the supply has no limit.
+- Each of a pour's two faces takes whole blankets. Heaters are counted by the area of one face.
+- A heater's enclosure stops the wind. Fuel goes by the share of `max_rise_f` that's needed, and
+  each heater's is rounded up to whole hours at full fire.
+- A mix's extra cost is rounded to the nearest cent for each pour, with half a cent going up.
+- Between plans of equal cost, each pour in turn takes the earlier release, then the first mix
+  listed, then no blanket or the first listed, and then likewise for heaters.
+- Warnings never change the plan. Besides a wide gap, they tell of concrete above 160 F, of frost on
+  concrete under 500 psi in the day after release, and of a forecast too short to check that day.
+  With `--csv` they go to standard error.
+- If any pour can't be done, no plan is printed. An unknown field in the job is an error.
