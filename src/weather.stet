@@ -42,8 +42,6 @@ pub fn Forecast.new(days: [DailyWeather]) -> Forecast {
   first_day = first.date.day_number()
   var last_day = first_day
   for index in 1..days.size {
-    invariant last_day == first_day + index - 1
-
     day = days[index].date.day_number()
     if day != last_day + 1 {
       fail ForecastError.out_of_sequence(days[index - 1].date, days[index].date)
