@@ -95,6 +95,22 @@ test "a heater at full fire can't keep up with deeper cold" {
   expect cured(-10.0, wall(), with_heater()).age() > cured(10.0, wall(), with_heater()).age()
 }
 
+test "wind chills a pour, unless it's in a heater's enclosure" {
+  (pour, forms, treatment) = (wall(), panels(), each(untreated(), with_heater()))
+  surfaces = [0.0, 30.0].map(wind_mph => {
+    setup = Setup { pour, forms, treatment }
+    var section = setup.fresh_section()
+    _ = setup.advance(edit section, steady(40.0, wind_mph), january_at(4, 8))
+    section.temperatures[0]
+  })
+
+  expect if treatment.heater is none {
+    surfaces[1] < surfaces[0]
+  } else {
+    surfaces[1] == surfaces[0]
+  }
+}
+
 test "no strength or weather is made up" {
   expect cured_as_in_lab(4201.0) fails Refusal.weak_mix
   expect cured_as_in_lab(4200.0) fails Refusal.still_in_forms

@@ -32,13 +32,13 @@ pub fn standard_mix() -> Mix {
 }
 
 // All of January at one temperature.
-pub fn steady(air_f: Fahrenheit) -> Forecast {
+pub fn steady(air_f: Fahrenheit, wind_mph: weather.Mph = 10.0) -> Forecast {
   dates = january(1).through(january(31))
   Forecast(dates.map(date => DailyWeather {
     date,
     low_f: air_f,
     high_f: air_f,
-    wind_mph: 10.0,
+    wind_mph,
   })) catch _ {
     panic("the days are in order")
   }
