@@ -38,7 +38,7 @@ SPEC.md is a brief, so each of these is a decision that the owner may want to ch
   Each pour rents its own, and the supply has no limit.
 - Each of a pour's two faces takes whole blankets. Heaters are counted by the area of one face.
 - A heater's enclosure stops the wind. Fuel goes by the share of `max_rise_f` that's needed, and
-  each heater's is rounded up to whole hours at full fire.
+  each heater's is rounded up to whole hours at full fire, ignoring a millionth of an hour.
 - A mix's extra cost is rounded to the nearest cent for each pour, with half a cent going up.
 - Between plans of equal cost, each pour in turn takes the earlier release, then the first mix
   listed, then no blanket or the first listed, and then likewise for heaters.

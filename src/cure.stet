@@ -85,10 +85,14 @@ pub fn Setup.advance(self, edit section: Section, forecast: Forecast, hour: Hour
   rise_f
 }
 
+// Adding up an hour at a time leaves a rounding error, far smaller than this, which mustn't be
+// billed as the start of another hour.
+const negligible_fuel_hours = 1e-6
+
 // Fuel is paid for in whole hours.
 fn fuel_hours(heater: Heater?, degree_hours: F64) -> WholeHours {
   lit = heater else return 0
-  (degree_hours / lit.max_rise_f).ceil().to_int()
+  (degree_hours / lit.max_rise_f - negligible_fuel_hours).ceil().to_int()
     else panic("a heater burns an hour each hour at most")
 }
 

@@ -90,6 +90,22 @@ test "a heater burns fuel by how much it has to warm the air, up to full fire" {
   expect heated.fuel_hours == (heated.age() * sixtieths).ceil_div(60)
 }
 
+// Forty-four hours at 40.7 F once added up to a little over 44, and were billed as 45.
+test "a heater at full fire burns exactly the hours that it's lit" {
+  max_rise_f = each(40.7, 27.9, 33.3, 45.1, 50.4, 59.9)
+  heater = Heater { ..burner(), max_rise_f }
+  heated = cured(10.0, wall(), Treatment { ..untreated(), heater })
+  expect heated.fuel_hours == heated.age()
+}
+
+test fuel_hours {
+  burner(), 0.0    => 0
+  burner(), 0.01   => 1
+  burner(), 120.0  => 2
+  burner(), 120.01 => 3
+  none, 120.0      => 0
+}
+
 test "a heater at full fire can't keep up with deeper cold" {
   expect cured(10.0, wall(), with_heater()).age() == cured(40.0, wall(), with_heater()).age()
   expect cured(-10.0, wall(), with_heater()).age() > cured(10.0, wall(), with_heater()).age()
