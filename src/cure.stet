@@ -85,6 +85,27 @@ pub fn Setup.advance(self, edit section: Section, forecast: Forecast, hour: Hour
   rise_f
 }
 
+// This is `advance` in the form that a claim can call.
+fn Setup.an_hour_later(self, section: Section, forecast: Forecast, hour: Hour) -> Section {
+  proved require forecast.first_hour() <= hour <= forecast.last_hour()
+
+  var later = copy section
+  _ = @advance(edit later, forecast, hour)
+  later
+}
+
+// What this pour has become by `hour`, if it was placed fresh at `placed` and has had the weather
+// of each hour since.
+pub spec fn Setup.state_at(self, forecast: Forecast, placed: Int, hour: Int) -> Section {
+  decreases hour - placed
+
+  if not (forecast.first_hour() <= placed < hour <= forecast.last_hour()) {
+    return @fresh_section()
+  }
+
+  @an_hour_later(@state_at(forecast, placed, hour - 1), forecast, hour - 1)
+}
+
 // Adding up an hour at a time leaves a rounding error, far smaller than this, which mustn't be
 // billed as the start of another hour.
 const negligible_fuel_hours = 1e-6
@@ -98,6 +119,10 @@ fn fuel_hours(heater: Heater?, degree_hours: F64) -> WholeHours {
 
 // Finds the first hour at which the concrete is ready and the crew is there to strip it.
 pub fn release(site: Site, setup: Setup, placed: Hour) -> Release {
+  claim if succeeds {
+    identical(result.section, setup.state_at(site.forecast, placed, result.hour))
+  }
+
   claim if succeeds {
     every_layer_is_strong(result.section, setup.treatment.properties(), setup.pour)
   }
@@ -115,6 +140,8 @@ pub fn release(site: Site, setup: Setup, placed: Hour) -> Release {
 
   var section = setup.fresh_section(), degree_hours = 0.0
   for start in placed..site.forecast.last_hour() {
+    invariant identical(section, setup.state_at(site.forecast, placed, start))
+
     degree_hours += setup.advance(edit section, site.forecast, start)
     hour = start + 1
     if is_frost_damaged(section, properties) { fail Refusal.freezes }

@@ -12,9 +12,22 @@ pub data Snapshot { hour: Hour, outside: Air, section: Section }
 pub fn in_forms(forecast: Forecast, forms: FormSet, booking: Booking) -> List<Snapshot> {
   require forecast.first_hour() <= booking.placed, booking.release.hour <= forecast.last_hour()
 
+  // The hourly sheet and the warnings show the same cure that the release was decided on.
+  claim if booking.placed <= booking.release.hour {
+    result.size == booking.release.hour - booking.placed + 1
+  }
+
+  claim every index, snapshot in result {
+    snapshot.hour == booking.placed + index
+      and identical(snapshot.section, booking.state_at(forecast, forms, snapshot.hour))
+  }
+
   setup = Setup { pour: booking.pour, forms, treatment: booking.treatment }
   var section = setup.fresh_section(), snapshots = List<Snapshot>()
   for hour in booking.placed..=booking.release.hour {
+    invariant snapshots.size == hour - booking.placed
+    invariant identical(section, booking.state_at(forecast, forms, hour - 1))
+
     if hour > booking.placed { _ = setup.advance(edit section, forecast, hour - 1) }
     snapshots.push(Snapshot { hour, outside: forecast.air_at(hour), section })
   }

@@ -29,8 +29,8 @@ test "forms come off at the first working hour that the rules allow, and nothing
     heater: if has_heater { burner() } else { none },
   }
 
-  var rotation = Rotation(panels())
   site = cure.Site { forecast, crew: Crew { strips_from } }
+  var rotation = Rotation(site, panels())
   rotation.book(
     site,
     Pour { ..wall(), shape, thickness_in, required_psi, max_gap_f },

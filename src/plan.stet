@@ -10,6 +10,8 @@ pub type Plan {
   pub readonly sets: List<Solution>,
   pub readonly sums: Bill,
 }
+  // Every set was cured in this weather, by this crew.
+  claim every set in @sets { identical(set.rotation.site, @site) }
   // The job's total is that of every pour, to the cent.
   claim @sums.total == @sets.sum(set => set.rotation.bookings.sum(booking => booking.bill.total))
 

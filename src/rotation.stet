@@ -3,6 +3,8 @@ import ./bill { Bill, Usage, WholeDays }
 import ./calendar { Hour, day_of }
 import ./cure { Refusal, Release, Setup, Site }
 import ./job { FormSet, Pour, Treatment, WholeHours }
+import ./section { Section }
+import ./weather { Forecast }
 
 pub data Booking {
   pour: Pour,
@@ -13,7 +15,13 @@ pub data Booking {
   bill: Bill,
 }
 
-pub type Rotation { pub readonly forms: FormSet, pub readonly bookings: List<Booking> = [] }
+pub type Rotation {
+  pub readonly site: ProofOnly<Site>,
+  pub readonly forms: FormSet,
+  pub readonly bookings: List<Booking> = [],
+}
+  // The state recorded at a release is the one that the pour has reached by that hour.
+  claim every booking in @bookings { booking.records_its_cure(@site, @forms) }
   // Forms come off only when the weakest layer is strong enough, and the gap is acceptable.
   claim every booking in @bookings {
     cure.every_layer_is_strong(
@@ -35,12 +43,24 @@ pub type Rotation { pub readonly forms: FormSet, pub readonly bookings: List<Boo
     booking.bill.form_rent == @forms.rent_per_day * booking.rent_days
   }
 
+pub spec fn Booking.state_at(self, forecast: Forecast, forms: FormSet, hour: Int) -> Section {
+  Setup { pour: @pour, forms, treatment: @treatment }.state_at(forecast, @placed, hour)
+}
+
+pub spec fn Booking.records_its_cure(self, site: Site, forms: FormSet) -> Bool {
+  site.forecast.first_hour() <= @placed
+    and @release.hour <= site.forecast.last_hour()
+    and identical(@release.section, @state_at(site.forecast, forms, @release.hour))
+}
+
 pub spec fn days_held(bookings: [Booking]) -> Int {
   if bookings.size == 0 { return 0 }
   bookings[bookings.size - 1].release.hour.floor_div(24) - bookings[0].placed.floor_div(24) + 1
 }
 
-pub fn Rotation.new(forms: FormSet) -> Rotation { Rotation { forms } }
+pub fn Rotation.new(site: Site, forms: FormSet) -> Rotation {
+  Rotation { site: proof_only(site), forms }
+}
 
 // When the set came off its latest pour, if it has had one.
 pub fn Rotation.freed(self) -> Hour? { @bookings.last()?.release.hour }
@@ -64,6 +84,8 @@ pub fn Rotation.sums(self) -> Bill {
 
 // Gives the set its next pour.
 pub fn Rotation.book(edit self, site: Site, pour: Pour, treatment: Treatment) {
+  proved require identical(site, @site)
+
   freed = @freed()
   placed = placing_hour(site, @forms, pour, freed)
   release = cure.release(site, Setup { pour, forms: @forms, treatment }, placed)

@@ -36,7 +36,7 @@ test "any part of a calendar day is a whole day" {
 }
 
 test "a day that two pours share is charged once, and idle days go to the pour that follows" {
-  var rotation = Rotation(panels())
+  var rotation = Rotation(weekday_site(), panels())
   for day in [4, 4, 19] {
     rotation.book(
       weekday_site(),
@@ -56,7 +56,7 @@ test "a day that two pours share is charged once, and idle days go to the pour t
 }
 
 test "a pour that's refused isn't booked" {
-  var rotation = Rotation(panels())
+  var rotation = Rotation(weekday_site(), panels())
   expect rotation.book(
     weekday_site(),
     Pour { ..wall(), required_psi: 9000.0 },

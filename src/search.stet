@@ -43,6 +43,8 @@ type Stage {
 }
 
 pub fn cheapest(site: Site, job: Job, forms: FormSet) -> Solution {
+  claim if succeeds { identical(result.rotation.site, site) }
+
   var stages = List<Stage>(), freed_hours: List<Hour?> = [none]
   for pour in job.pours {
     if pour.forms != forms.name { continue }
@@ -56,7 +58,7 @@ pub fn cheapest(site: Site, job: Job, forms: FormSet) -> Solution {
 
   find_later_costs(edit stages)
 
-  var solution = Solution { rotation: Rotation(forms), comparisons: [] }
+  var solution = Solution { rotation: Rotation(site, forms), comparisons: [] }
   for stage in stages {
     comparison = stage.compare(solution.rotation.freed())
     solution.rotation.book(site, stage.pour, stage.treatments[comparison.chosen]) catch Refusal(_) {

@@ -61,7 +61,7 @@ test "the search finds the least cost that trying everything does" (
   forms = FormSet { ..panels(), rent_per_day: job.Usd(rent), move_hours }
   drawn = job_of(pours.map(each_pour => each_pour.pour()), forms)
   found: Price? = some(cheapest(site, drawn, forms).total()) catch NoPlan(_) { none }
-  expect found == least_by_trying_all(site, drawn, Rotation(forms))
+  expect found == least_by_trying_all(site, drawn, Rotation(site, forms))
 }
 
 test "a pour pays for speed if that gets the next one in ahead of a cold snap" {

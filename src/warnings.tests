@@ -3,9 +3,10 @@ import ./rotation { Rotation }
 import ./samples { burner, january, panels, quilt, steady, untreated, wall }
 
 fn warnings_at(air_f: F64, pour: Pour, treatment: Treatment = untreated()) -> List<Warning> {
-  var rotation = Rotation(panels())
-  rotation.book(cure.Site { forecast: steady(air_f), crew: calendar.Crew {} }, pour, treatment)
-  for_booking(steady(air_f), panels(), rotation.bookings[0])
+  site = cure.Site { forecast: steady(air_f), crew: calendar.Crew {} }
+  var rotation = Rotation(site, panels())
+  rotation.book(site, pour, treatment)
+  for_booking(site.forecast, panels(), rotation.bookings[0])
 }
 
 test "an ordinary wall in mild weather has no warnings" { expect warnings_at(60.0, wall()) == [] }
