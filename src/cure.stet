@@ -35,6 +35,13 @@ pub spec fn every_gap_is_acceptable(section: Section, pour: Pour) -> Bool {
   }
 }
 
+// The limits are written out again, so that a slip in a constant can't change this too.
+pub spec fn freezes_while_fresh(section: Section, mix: Mix) -> Bool {
+  any layer, temperature in section.temperatures {
+    temperature < 32.0 and mix.psi_at(section.lab_hours[layer]) < 500.0
+  }
+}
+
 fn is_strong(section: Section, mix: Mix, pour: Pour) -> Bool {
   section.lab_hours.all(age => mix.psi_at(age) >= pour.required_psi)
 }
@@ -46,6 +53,8 @@ pub fn is_gap_acceptable(section: Section, pour: Pour) -> Bool {
 }
 
 pub fn is_frost_damaged(section: Section, properties: Mix) -> Bool {
+  claim result == freezes_while_fresh(section, properties)
+
   for layer, temperature in section.temperatures {
     if temperature < mix.freezing_f
         and properties.psi_at(section.lab_hours[layer]) < frost_proof_psi {
@@ -106,6 +115,12 @@ pub spec fn Setup.state_at(self, forecast: Forecast, placed: Int, hour: Int) -> 
   @an_hour_later(@state_at(forecast, placed, hour - 1), forecast, hour - 1)
 }
 
+pub spec fn Setup.escapes_frost(self, forecast: Forecast, placed: Int, through: Int) -> Bool {
+  every hour in placed..=through {
+    not freezes_while_fresh(@state_at(forecast, placed, hour), @treatment.properties())
+  }
+}
+
 // Adding up an hour at a time leaves a rounding error, far smaller than this, which mustn't be
 // billed as the start of another hour.
 const negligible_fuel_hours = 1e-6
@@ -128,6 +143,7 @@ pub fn release(site: Site, setup: Setup, placed: Hour) -> Release {
   }
 
   claim if succeeds { every_gap_is_acceptable(result.section, setup.pour) }
+  claim if succeeds { setup.escapes_frost(site.forecast, placed, result.hour) }
   claim if succeeds {
     site.forecast.first_hour() <= placed < result.hour <= site.forecast.last_hour()
   }
@@ -141,6 +157,7 @@ pub fn release(site: Site, setup: Setup, placed: Hour) -> Release {
   var section = setup.fresh_section(), degree_hours = 0.0
   for start in placed..site.forecast.last_hour() {
     invariant identical(section, setup.state_at(site.forecast, placed, start))
+    invariant setup.escapes_frost(site.forecast, placed, start)
 
     degree_hours += setup.advance(edit section, site.forecast, start)
     hour = start + 1

@@ -84,6 +84,56 @@ test "frost ruins fresh concrete, and only stalls concrete that has 500 psi" {
   ) fails Refusal.still_in_forms
 }
 
+// A section that has had an hour at this temperature, after curing at the lab's for `hours`.
+fn chilled(air_f: F64, hours: Int, properties: Mix) -> Section {
+  var section = Section(1.0, 73.0)
+  for hour in 0..=hours {
+    air = Exposure { air_f: if hour < hours { 73.0 } else { air_f }, conductance: 1e6 }
+    section.advance_hour(properties, air, air)
+  }
+
+  section
+}
+
+test "frost does damage below 32 F and below 500 psi, and at neither limit" {
+  (air_f, psi, is_damaged) = each(
+    (31.9, 499.9, true),
+    (31.9, 500.0, false),
+    (32.1, 499.9, false),
+    (32.1, 1.0, false),
+    (-40.0, 500.0, false),
+  )
+
+  // This mix has all of its strength after half a day.
+  level = Mix { cement_lb_per_yard: 0.0, strength: [mix.LabResult { days: 0.5, psi }] }
+  expect is_frost_damaged(chilled(air_f, 13, level), level) == is_damaged
+  expect not is_frost_damaged(Section(12.0, 32.0), level)
+}
+
+// The deck cures as in the lab, gaining 50 psi an hour from its set, until the cold arrives.
+test "a cold night ruins a deck that's just short of 500 psi, and not one that's 2 hours older" {
+  (age_at_dusk, refusal) = each((15, Refusal.freezes), (17, Refusal.still_in_forms))
+  inert = Mix { cement_lb_per_yard: 0.0, strength: [mix.LabResult { days: 2.25, psi: 2400.0 }] }
+  treatment = Treatment { ..untreated(), mix: PricedMix { name: "inert", properties: Flat(inert) } }
+  pour = Pour { ..wall(), shape: :deck, thickness_in: 1, placed_f: 73.0 }
+  forecast = Forecast(List.filled_by(4, day => {
+    air_f = if day < 2 { 73.0 } else { -130.0 }
+    weather.DailyWeather {
+      date: samples.january(4 + day),
+      low_f: air_f,
+      high_f: air_f,
+      wind_mph: 40.0,
+    }
+  }))
+
+  forms = panels()
+  expect release(
+    Site { forecast, crew: Crew {} },
+    Setup { pour, forms, treatment },
+    january_at(5, 18) - age_at_dusk,
+  ) fails refusal
+}
+
 test "a heater burns fuel by how much it has to warm the air, up to full fire" {
   (air_f, sixtieths) = each((80.0, 0), (69.0, 1), (40.0, 30), (10.0, 60), (-5.0, 60))
   heated = cured(air_f, wall(), with_heater())

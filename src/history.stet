@@ -1,6 +1,5 @@
 // Replays a booked pour hour by hour. The search keeps only where each cure ends.
 import ./calendar { Hour }
-import ./cure { Setup }
 import ./job { FormSet }
 import ./rotation { Booking }
 import ./section { Exposure, Section }
@@ -22,7 +21,7 @@ pub fn in_forms(forecast: Forecast, forms: FormSet, booking: Booking) -> List<Sn
       and identical(snapshot.section, booking.state_at(forecast, forms, snapshot.hour))
   }
 
-  setup = Setup { pour: booking.pour, forms, treatment: booking.treatment }
+  setup = booking.setup(forms)
   var section = setup.fresh_section(), snapshots = List<Snapshot>()
   for hour in booking.placed..=booking.release.hour {
     invariant snapshots.size == hour - booking.placed

@@ -3,6 +3,7 @@ import ./job { Pour, Shape, Thickness, Treatment }
 import ./rotation { Rotation }
 import ./samples { burner, january, panels, quilt, standard_mix, untreated, wall }
 import ./weather { DailyWeather }
+import ./cure
 
 type Low = Int where 15 <= it <= 70
 type Limit = Int where 1 <= it <= 40

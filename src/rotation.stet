@@ -30,6 +30,10 @@ pub type Rotation {
       booking.pour,
     ) and cure.every_gap_is_acceptable(booking.release.section, booking.pour)
   }
+  // Fresh concrete never freezes in its forms.
+  claim every booking in @bookings {
+    booking.setup(@forms).escapes_frost(@site.forecast, booking.placed, booking.release.hour)
+  }
   // The set serves one pour at a time, and has time to move between them.
   claim every booking in @bookings { booking.placed < booking.release.hour }
   claim every later in 0..@bookings.size {
@@ -43,8 +47,12 @@ pub type Rotation {
     booking.bill.form_rent == @forms.rent_per_day * booking.rent_days
   }
 
+pub fn Booking.setup(self, forms: FormSet) -> Setup {
+  Setup { pour: @pour, forms, treatment: @treatment }
+}
+
 pub spec fn Booking.state_at(self, forecast: Forecast, forms: FormSet, hour: Int) -> Section {
-  Setup { pour: @pour, forms, treatment: @treatment }.state_at(forecast, @placed, hour)
+  @setup(forms).state_at(forecast, @placed, hour)
 }
 
 pub spec fn Booking.records_its_cure(self, site: Site, forms: FormSet) -> Bool {
