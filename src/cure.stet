@@ -121,6 +121,36 @@ pub spec fn Setup.escapes_frost(self, forecast: Forecast, placed: Int, through: 
   }
 }
 
+// The concrete is ready at this hour, and the crew is there to strip it.
+pub spec fn Setup.may_release(self, site: Site, placed: Int, hour: Int) -> Bool {
+  section = @state_at(site.forecast, placed, hour)
+  site.forecast.first_hour() <= placed < hour <= site.forecast.last_hour()
+    and every_layer_is_strong(section, @treatment.properties(), @pour)
+    and every_gap_is_acceptable(section, @pour)
+    and site.crew.can_strip_at(hour)
+}
+
+pub spec fn Setup.must_stay(self, site: Site, placed: Int, through: Int) -> Bool {
+  every hour in placed..=through { not @may_release(site, placed, hour) }
+}
+
+// The reason that's given for ruling a treatment out is true.
+spec fn Setup.deserves(self, refusal: Refusal, site: Site, placed: Int) -> Bool {
+  last_hour = site.forecast.last_hour()
+  match refusal {
+    :weak_mix => every tested in @treatment.properties().strength {
+      tested.psi < @pour.required_psi
+    }
+    :freezes => any hour in placed..=last_hour {
+      @must_stay(site, placed, hour - 1)
+        and freezes_while_fresh(@state_at(site.forecast, placed, hour), @treatment.properties())
+    }
+    :before_forecast => placed < site.forecast.first_hour()
+    :after_forecast => false
+    :still_in_forms => @must_stay(site, placed, last_hour)
+  }
+}
+
 // Adding up an hour at a time leaves a rounding error, far smaller than this, which mustn't be
 // billed as the start of another hour.
 const negligible_fuel_hours = 1e-6
@@ -148,6 +178,13 @@ pub fn release(site: Site, setup: Setup, placed: Hour) -> Release {
     site.forecast.first_hour() <= placed < result.hour <= site.forecast.last_hour()
   }
 
+  // No rent is paid for waiting longer than the rules ask, and no treatment is ruled out wrongly.
+  claim if succeeds {
+    setup.may_release(site, placed, result.hour) and setup.must_stay(site, placed, result.hour - 1)
+  }
+
+  claim if fails refusal { setup.deserves(refusal, site, placed) }
+
   properties = setup.treatment.properties()
   if placed < site.forecast.first_hour() { fail Refusal.before_forecast }
   if properties.strength.all(tested => tested.psi < setup.pour.required_psi) {
@@ -158,6 +195,7 @@ pub fn release(site: Site, setup: Setup, placed: Hour) -> Release {
   for start in placed..site.forecast.last_hour() {
     invariant identical(section, setup.state_at(site.forecast, placed, start))
     invariant setup.escapes_frost(site.forecast, placed, start)
+    invariant setup.must_stay(site, placed, start)
 
     degree_hours += setup.advance(edit section, site.forecast, start)
     hour = start + 1

@@ -1,6 +1,6 @@
 // One set of forms, as it moves from pour to pour.
 import ./bill { Bill, Usage, WholeDays }
-import ./calendar { Hour, day_of }
+import ./calendar { Day, Hour, day_of }
 import ./cure { Refusal, Release, Setup, Site }
 import ./job { FormSet, Pour, Treatment, WholeHours }
 import ./section { Section }
@@ -34,6 +34,15 @@ pub type Rotation {
   claim every booking in @bookings {
     booking.setup(@forms).escapes_frost(@site.forecast, booking.placed, booking.release.hour)
   }
+  // Forms come off at the first hour that the concrete is ready and the crew is there.
+  claim every booking in @bookings {
+    booking.setup(@forms).may_release(@site, booking.placed, booking.release.hour)
+      and booking.setup(@forms).must_stay(@site, booking.placed, booking.release.hour - 1)
+  }
+  // Each pour is placed as early as it can be.
+  claim every index, booking in @bookings {
+    is_first_chance(@site, @forms, booking.pour, freed_by(@bookings[..index]), booking.placed)
+  }
   // The set serves one pour at a time, and has time to move between them.
   claim every booking in @bookings { booking.placed < booking.release.hour }
   claim every later in 0..@bookings.size {
@@ -64,6 +73,28 @@ pub spec fn Booking.records_its_cure(self, site: Site, forms: FormSet) -> Bool {
 pub spec fn days_held(bookings: [Booking]) -> Int {
   if bookings.size == 0 { return 0 }
   bookings[bookings.size - 1].release.hour.floor_div(24) - bookings[0].placed.floor_div(24) + 1
+}
+
+pub spec fn freed_by(bookings: [Booking]) -> Hour? { bookings.last()?.release.hour }
+
+spec fn may_place(site: Site, forms: FormSet, pour: Pour, freed: Hour?, day: Day) -> Bool {
+  pour.earliest.day_number() <= day <= site.forecast.last_day
+    and site.crew.works_on(day)
+    and (freed is not some(hour) or hour + forms.move_hours <= day * 24 + pour.hour)
+}
+
+spec fn is_first_chance(
+  site: Site,
+  forms: FormSet,
+  pour: Pour,
+  freed: Hour?,
+  placed: Hour,
+) -> Bool {
+  placed == day_of(placed) * 24 + pour.hour
+    and may_place(site, forms, pour, freed, day_of(placed))
+    and every day: Day {
+      day >= day_of(placed) or not may_place(site, forms, pour, freed, day)
+    }
 }
 
 pub fn Rotation.new(site: Site, forms: FormSet) -> Rotation {
@@ -112,6 +143,10 @@ pub fn Rotation.book(edit self, site: Site, pour: Pour, treatment: Treatment) {
 // A pour is placed at its own hour, on the first working day that it and the forms are both ready.
 pub fn placing_hour(site: Site, forms: FormSet, pour: Pour, freed: Hour?) -> Hour {
   claim if succeeds and freed is some(hour) { hour + forms.move_hours <= result }
+  claim if succeeds { is_first_chance(site, forms, pour, freed, result) }
+  claim if fails {
+    every day: Day { not may_place(site, forms, pour, freed, day) }
+  }
 
   earliest = pour.earliest.day_number()
   first_day = if freed is some(hour) { max(earliest, day_of(hour)) } else { earliest }
