@@ -161,20 +161,58 @@ test "a heater at full fire can't keep up with deeper cold" {
   expect cured(-10.0, wall(), with_heater()).age() > cured(10.0, wall(), with_heater()).age()
 }
 
-test "wind chills a pour, unless it's in a heater's enclosure" {
-  (pour, forms, treatment) = (wall(), panels(), each(untreated(), with_heater()))
+fn after_one_hour(shape: job.Shape, treatment: Treatment, forecast: Forecast) -> Section {
+  (pour, forms) = (Pour { ..wall(), shape }, panels())
+  setup = Setup { pour, forms, treatment }
+  var section = setup.fresh_section()
+  _ = setup.advance(edit section, forecast, january_at(4, 8))
+  section
+}
+
+test "wind chills each face of a pour, unless it's in a heater's enclosure" {
+  (shape, face) = (each(job.Shape.all), each(0, 12))
+  treatment = each(untreated(), with_blanket(), with_heater())
   surfaces = [0.0, 30.0].map(wind_mph => {
-    setup = Setup { pour, forms, treatment }
-    var section = setup.fresh_section()
-    _ = setup.advance(edit section, steady(40.0, wind_mph), january_at(4, 8))
-    section.temperatures[0]
+    after_one_hour(shape, treatment, steady(40.0, wind_mph)).temperatures[face]
   })
 
   expect if treatment.heater is none {
-    surfaces[1] < surfaces[0]
+    surfaces[1] < surfaces[0] - 0.005
   } else {
     surfaces[1] == surfaces[0]
   }
+}
+
+// The forms are R-1 and the blanket is R-5. The film of air is R-1/6 in this wind, and R-2/3 in an
+// enclosure, which the heater keeps at 70 F.
+test "each face loses heat through its own forms, blanket and film of air" {
+  both = Treatment { ..with_blanket(), heater: burner() }
+  (shape, treatment, air_f, top_r, bottom_r) = each(
+    (job.Shape.wall, untreated(), 40.0, 1.167, 1.167),
+    (job.Shape.wall, with_blanket(), 40.0, 6.167, 6.167),
+    (job.Shape.wall, with_heater(), 70.0, 1.667, 1.667),
+    (job.Shape.wall, both, 70.0, 6.667, 6.667),
+    (job.Shape.deck, untreated(), 40.0, 0.1667, 1.167),
+    (job.Shape.deck, with_blanket(), 40.0, 5.167, 6.167),
+    (job.Shape.deck, with_heater(), 70.0, 0.6667, 1.667),
+    (job.Shape.deck, both, 70.0, 5.667, 6.667),
+  )
+
+  var expected = Section(12.0, 60.0)
+  expected.advance_hour(
+    standard_mix(),
+    Exposure { air_f, conductance: 1.0 / top_r },
+    Exposure { air_f, conductance: 1.0 / bottom_r },
+  )
+
+  for layer, temperature in after_one_hour(shape, treatment, steady(40.0, 15.0)).temperatures {
+    expect samples.is_near(temperature, expected.temperatures[layer], 0.002)
+  }
+}
+
+test "a heater can't cool a pour on a hot day" {
+  heated = after_one_hour(:deck, with_heater(), steady(95.0, 0.0))
+  expect heated == after_one_hour(:deck, untreated(), steady(95.0, 0.0))
 }
 
 test "no strength or weather is made up" {
