@@ -96,8 +96,26 @@ pub JobError is Shown {
   }
 }
 
+// Each pour names one set of forms, and only one.
+pub spec fn Job.gives_each_pour_a_set(self) -> Bool {
+  names = @forms.map(forms => forms.name)
+  are_distinct(names) and every pour in @pours { names.has(pour.forms) }
+}
+
+pub spec fn are_distinct(names: [Text]) -> Bool {
+  every later in 0..names.size {
+    every earlier in 0..later { names[earlier] != names[later] }
+  }
+}
+
+pub spec fn Job.pours_on(self, forms: FormSet) -> [Pour] {
+  @pours.filter(pour => pour.forms == forms.name)
+}
+
 // A misspelled field is refused, since its default could quietly change a price or a limit.
 pub fn parse(source: [u8]) -> Job {
+  claim if succeeds { result.gives_each_pour_a_set() }
+
   job = json.decode_strict<Job>(source, accepts_non_finite: false)
   check_names("pours", job.pours.map(pour => pour.name))
   job.check_list("forms", job.forms.map(forms => forms.name), pour => [pour.forms])
@@ -110,6 +128,8 @@ pub fn parse(source: [u8]) -> Job {
 }
 
 fn check_names(list: LogLine, names: [Text]) {
+  claim if succeeds { are_distinct(names) }
+
   if names.is_empty() { fail JobError.nothing_listed(list) }
   var seen = Set<Text>()
   for name in names {
@@ -121,6 +141,15 @@ fn check_names(list: LogLine, names: [Text]) {
 
 // Checks the names in one list, and that the pours refer to no others.
 fn Job.check_list(self, list: LogLine, names: [Text], named_by: fn(Pour) -> Choices?) {
+  claim if succeeds { are_distinct(names) }
+  claim if succeeds {
+    every pour in @pours {
+      if named_by(pour) is some(choices) {
+        every name in choices { names.has(name) }
+      }
+    }
+  }
+
   check_names(list, names)
   for pour in @pours {
     choices = named_by(pour) else continue

@@ -1,7 +1,8 @@
 // The plan for a whole job. Sets of forms don't affect each other, so each is planned alone.
 import ./bill { Bill }
 import ./cure { Site }
-import ./job { Job }
+import ./job { Job, are_distinct }
+import ./rotation { Rotation }
 import ./search { Solution }
 import ./weather { Forecast }
 
@@ -16,9 +17,54 @@ pub type Plan {
   claim @sums.total == @sets.sum(set => set.rotation.bookings.sum(booking => booking.bill.total))
 
 pub fn Plan.new(job: Job, take forecast: Forecast) -> Plan {
+  proved require job.gives_each_pour_a_set()
+
+  claim if succeeds {
+    identical(result.site, Site { forecast: old forecast, crew: job.crew })
+  }
+
+  // Every pour is in the plan exactly once, on its own set of forms and in the order listed: its
+  // set is there, no set is there twice, and each set has just its own pours.
+  claim if succeeds {
+    every pour in job.pours { set_names(result.sets).has(pour.forms) }
+  }
+
+  claim if succeeds { are_distinct(set_names(result.sets)) }
+  claim if succeeds {
+    every set in result.sets { serves_its_pours(set.rotation, job) }
+  }
+
   site = Site { forecast, crew: job.crew }
-  used = job.forms.filter(forms => job.pours.any(pour => pour.forms == forms.name))
-  sets = used.map(forms => search.cheapest(site, job, forms))
+  var sets = List<Solution>()
+  for index, forms in job.forms {
+    invariant every set in sets {
+      serves_its_pours(set.rotation, job) and identical(set.rotation.site, site)
+    }
+
+    invariant every set in sets {
+      any at in 0..index { job.forms[at].name == set.rotation.forms.name }
+    }
+
+    invariant are_distinct(set_names(sets))
+    invariant every pour in job.pours {
+      every at in 0..index {
+        job.forms[at].name != pour.forms or set_names(sets).has(pour.forms)
+      }
+    }
+
+    if job.pours.any(pour => pour.forms == forms.name) {
+      sets.push(search.cheapest(site, job, forms))
+    }
+  }
+
   sums = bill.sum(sets.map(set => set.rotation.sums()))
   Plan { site, sets, sums }
+}
+
+spec fn set_names(sets: [Solution]) -> [Text] { sets.map(set => set.rotation.forms.name) }
+
+spec fn serves_its_pours(rotation: Rotation, job: Job) -> Bool {
+  rotation.bookings.size > 0
+    and identical(rotation.pours(), job.pours_on(rotation.forms))
+    and any forms in job.forms { identical(forms, rotation.forms) }
 }

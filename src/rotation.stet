@@ -101,6 +101,8 @@ pub fn Rotation.new(site: Site, forms: FormSet) -> Rotation {
   Rotation { site: proof_only(site), forms }
 }
 
+pub spec fn Rotation.pours(self) -> [Pour] { @bookings.map(booking => booking.pour) }
+
 // When the set came off its latest pour, if it has had one.
 pub fn Rotation.freed(self) -> Hour? { @bookings.last()?.release.hour }
 
@@ -124,6 +126,9 @@ pub fn Rotation.sums(self) -> Bill {
 // Gives the set its next pour.
 pub fn Rotation.book(edit self, site: Site, pour: Pour, treatment: Treatment) {
   proved require identical(site, @site)
+
+  claim identical(@site, old @site) and identical(@forms, old @forms)
+  claim if succeeds { identical(@pours(), (old self).pours() + [pour]) }
 
   freed = @freed()
   placed = placing_hour(site, @forms, pour, freed)

@@ -43,11 +43,18 @@ type Stage {
 }
 
 pub fn cheapest(site: Site, job: Job, forms: FormSet) -> Solution {
-  claim if succeeds { identical(result.rotation.site, site) }
+  claim if succeeds {
+    identical(result.rotation.site, site) and identical(result.rotation.forms, forms)
+  }
+
+  claim if succeeds { identical(result.rotation.pours(), job.pours_on(forms)) }
 
   var stages = List<Stage>(), freed_hours: List<Hour?> = [none]
-  for pour in job.pours {
-    if pour.forms != forms.name { continue }
+  pours = job.pours.filter(pour => pour.forms == forms.name)
+  for index, pour in pours {
+    invariant stages.size == index
+      and every at, stage in stages { identical(stage.pour, pours[at]) }
+
     var stage = Stage { site, forms, pour, treatments: job.treatments_for(pour) }
     for freed in freed_hours { stage.run_trials(freed) }
     releases = stage.release_hours()
@@ -59,7 +66,9 @@ pub fn cheapest(site: Site, job: Job, forms: FormSet) -> Solution {
   find_later_costs(edit stages)
 
   var solution = Solution { rotation: Rotation(site, forms), comparisons: [] }
-  for stage in stages {
+  for index, stage in stages {
+    invariant identical(solution.rotation.pours(), pours[..index])
+
     comparison = stage.compare(solution.rotation.freed())
     solution.rotation.book(site, stage.pour, stage.treatments[comparison.chosen]) catch Refusal(_) {
       panic("this treatment worked in its trial")
@@ -102,6 +111,9 @@ fn Stage.release_hours(self) -> List<Hour> {
 }
 
 fn find_later_costs(edit stages: List<Stage>) {
+  claim stages.size == (old stages).size
+  claim every index, stage in stages { identical(stage.pour, (old stages)[index].pour) }
+
   for index in reverse 0..stages.size {
     for hour in stages[index].release_hours() {
       if index == stages.size - 1 {
