@@ -28,8 +28,44 @@ fn Bill.new(form_rent: Price, heating: Price, blankets: Price, mix_extra: Price)
 // In the order that they're printed.
 pub fn Bill.amounts(self) -> [Price; 5] { [@form_rent, @heating, @blankets, @mix_extra, @total] }
 
+// What a treatment comes to, in cents.
+pub spec fn Bill.prices(
+  self,
+  pour: Pour,
+  treatment: Treatment,
+  days: Int,
+  fuel_hours: Int,
+) -> Bool {
+  heating = match treatment.heater {
+    none => 0
+    some(heater) => needed(heater.rental.value, pour)
+      * (cents_for_one(heater.rental.value, days) + heater.fuel_per_hour.units * fuel_hours)
+  }
+
+  blankets = match treatment.blanket {
+    none => 0
+    some(blanket) =>
+      2 * needed(blanket.rental.value, pour) * cents_for_one(blanket.rental.value, days)
+  }
+
+  // Area times thickness is in thousandths of an inch over a square foot, and a yard has 324,000.
+  exact_extra = treatment.mix.extra_per_yard.units * pour.area_sq_ft * pour.thickness_in.units
+  @heating.units == heating
+    and @blankets.units == blankets
+    and -162_000 < @mix_extra.units * 324_000 - exact_extra <= 162_000
+}
+
+spec fn needed(rental: Rental, pour: Pour) -> Int { pour.area_sq_ft.ceil_div(rental.covers_sq_ft) }
+
+spec fn cents_for_one(rental: Rental, days: Int) -> Int {
+  rental.setup.units + rental.rent_per_day.units * days
+}
+
 pub fn for_pour(pour: Pour, forms: FormSet, treatment: Treatment, usage: Usage) -> Bill {
   claim if succeeds { result.form_rent == forms.rent_per_day * usage.rent_days }
+  claim if succeeds {
+    result.prices(pour, treatment, usage.curing_days, usage.fuel_hours)
+  }
 
   Bill(
     times(forms.rent_per_day, usage.rent_days),

@@ -55,6 +55,15 @@ pub type Rotation {
   claim every booking in @bookings {
     booking.bill.form_rent == @forms.rent_per_day * booking.rent_days
   }
+  // Blankets and heaters are charged for the calendar days of their own pour.
+  claim every booking in @bookings {
+    booking.bill.prices(
+      booking.pour,
+      booking.treatment,
+      days_held([booking]),
+      booking.release.fuel_hours,
+    )
+  }
 
 pub fn Booking.setup(self, forms: FormSet) -> Setup {
   Setup { pour: @pour, forms, treatment: @treatment }
