@@ -2,6 +2,8 @@ import format
 import ./calendar { Crew }
 import ./job { Shape }
 import ./mix
+import ./plan
+import ./report
 import ./samples { burner, january, panels, quilt, steady, untreated, wall }
 import ./weather { DailyWeather, Forecast }
 
@@ -62,6 +64,143 @@ test "the search finds the least cost that trying everything does" (
   drawn = job_of(pours.map(each_pour => each_pour.pour()), forms)
   found: Price? = some(cheapest(site, drawn, forms).total()) catch NoPlan(_) { none }
   expect found == least_by_trying_all(site, drawn, Rotation(site, forms))
+}
+
+// Few prices, so that ties are common, and far enough apart that any of them can decide a plan.
+table Cost | dollars: Price {
+  free     | 0
+  token    | 0.01
+  cheap    | 3.33
+  dear     | 41.07
+}
+
+type Allowed = either | only_first | only_second
+
+fn Allowed.among(self, first: Str, second: Str) -> job.Choices? {
+  match self {
+    :either => none
+    :only_first => some([first])
+    :only_second => some([second])
+  }
+}
+
+data PricedPour {
+  drawn: DrawnPour,
+  is_large: Bool,
+  mixes: Allowed,
+  blankets: Allowed,
+  heaters: Allowed,
+}
+
+fn priced_job(pours: [PricedPour], costs: [Cost; 7], move_hours: Int, crew: Crew) -> Job {
+  standard = untreated().mix
+  strength = standard.properties.value.strength.map(tested => {
+    mix.LabResult { ..tested, psi: tested.psi * 2.0 }
+  })
+
+  fast = job.PricedMix {
+    name: "fast",
+    extra_per_yard: costs[0].dollars,
+    properties: format.Flat(mix.Mix { strength, cement_lb_per_yard: 650.0 }),
+  }
+
+  blankets = job.Rental {
+    covers_sq_ft: 300,
+    rent_per_day: costs[1].dollars,
+    setup: costs[2].dollars,
+  }
+
+  heaters = job.Rental {
+    covers_sq_ft: 900,
+    rent_per_day: costs[3].dollars,
+    setup: costs[4].dollars,
+  }
+
+  Job {
+    crew,
+    forms: [FormSet { ..panels(), rent_per_day: costs[5].dollars * 10, move_hours }],
+    mixes: [standard, fast],
+    blankets: [job.Blanket { ..quilt(), rental: format.Flat(blankets) }],
+    heaters: [
+      job.Heater { ..burner(), fuel_per_hour: costs[6].dollars, rental: format.Flat(heaters) },
+    ],
+    pours: pours.map(priced => Pour {
+      ..priced.drawn.pour(),
+      area_sq_ft: if priced.is_large { 1000 } else { 100 },
+      required_psi: 1500.0,
+      mixes: priced.mixes.among("standard", "fast"),
+      blankets: priced.blankets.among("none", "quilt"),
+      heaters: priced.heaters.among("none", "burner"),
+    }),
+  }
+}
+
+// The "Job" column of each table of options in a report, as "* fast none none +0.00". A treatment
+// that's ruled out has just an "x".
+fn job_columns(printed: Str) -> List<List<Text>> {
+  tables = printed.split_text("\n\n").filter(text => text.starts_with("OPTIONS"))
+  tables.map(text => text.lines()[2..].map(line => {
+    if line.starts_with("x") { return Text("x") }
+    cells = line[1..].words().list()
+    "{line[..1]} {cells[..3].join(" ")} {cells[cells.size - 1].replace(",", "")}"
+  }))
+}
+
+// What that column should say for the next pour, and the rotation once its best option is booked.
+fn column_by_trying_all(site: Site, job: Job, booked: Rotation) -> (List<Text>, Rotation)? {
+  pour = job.pours[booked.bookings.size]
+  var options = List<(Rotation, Price?)>(), ruled_out = List<Text>()
+  for treatment in job.treatments_for(pour) {
+    var extended = copy booked
+    extended.book(site, pour, treatment) catch Refusal(_) {
+      ruled_out.push("x")
+      continue
+    }
+
+    total = least_by_trying_all(site, job, extended)
+    options.push((extended, total))
+  }
+
+  least = try options.filter_map(option => option.1).min()
+  released =
+    try options.filter(option => option.1 == least).filter_map(option => option.0.freed()).min()
+  best = try options.find_where(option => option.1 == least and option.0.freed() == released)
+  var rows = List<Text>()
+  for index, (extended, total) in options {
+    names = extended.bookings[booked.bookings.size].treatment.names().join(" ")
+    added = total.map(cost => "+{cost - least}") else "stuck"
+    rows.push("{if index == best { "*" } else { " " }} {names} {added}")
+  }
+
+  (rows + ruled_out, options[best].0)
+}
+
+test "at any prices, the report's choices and its Job column are what trying everything finds" (
+  pours: [PricedPour; 3],
+  costs: [Cost; 7],
+  spells: [Spell; 6],
+  move_hours: Delay,
+  has_weekends: Bool,
+) {
+  set_time_limit(120s)
+  crew = if has_weekends { Crew { days: [:mon, :tue, :wed, :thu, :fri] } } else { Crew {} }
+  site = Site { forecast: forecast_of(spells), crew }
+  drawn = priced_job(pours, costs, move_hours * 4, crew)
+  var booked = Rotation(site, drawn.forms[0]), columns = List<List<Text>>()
+  for _ in pours {
+    (column, extended) = column_by_trying_all(site, drawn, booked) else {
+      expect plan.Plan(drawn, site.forecast) fails NoPlan { .. }
+      return
+    }
+
+    columns.push(column)
+    booked = extended
+  }
+
+  planned = plan.Plan(drawn, site.forecast)
+  expect job_columns(report.text(planned)) == columns
+  expect planned.sets[0].rotation.bookings == booked.bookings
+  expect planned.sums == booked.sums()
 }
 
 test "a pour pays for speed if that gets the next one in ahead of a cold snap" {
