@@ -159,6 +159,35 @@ fn Job.check_list(self, list: LogLine, names: [Text], named_by: fn(Pour) -> Choi
   }
 }
 
+pub spec fn is_among<T: Exact>(item: T, items: [T]) -> Bool {
+  any listed in items { identical(listed, item) }
+}
+
+// The job lists each part of this treatment, and the pour may use it.
+pub spec fn Job.offers(self, pour: Pour, treatment: Treatment) -> Bool {
+  @offers_mix(pour, treatment.mix)
+    and @offers_blanket(pour, treatment.blanket)
+    and @offers_heater(pour, treatment.heater)
+}
+
+spec fn Job.offers_mix(self, pour: Pour, mix: PricedMix) -> Bool {
+  is_among(mix, @mixes) and is_allowed(pour.mixes, mix.name)
+}
+
+spec fn Job.offers_blanket(self, pour: Pour, blanket: Blanket?) -> Bool {
+  item = blanket else return is_allowed(pour.blankets, "none")
+  is_among(item, @blankets) and is_allowed(pour.blankets, item.name)
+}
+
+spec fn Job.offers_heater(self, pour: Pour, heater: Heater?) -> Bool {
+  item = heater else return is_allowed(pour.heaters, "none")
+  is_among(item, @heaters) and is_allowed(pour.heaters, item.name)
+}
+
+spec fn is_allowed(choices: Choices?, name: Text) -> Bool {
+  choices is not some(names) or names.has(name)
+}
+
 fn allows(choices: Choices?, name: Str) -> Bool {
   names = choices else return true
   names.any(allowed => allowed == name)
@@ -177,12 +206,37 @@ fn equipment_choices<T: Copy>(items: [T], choices: Choices?, name_of: fn(T) -> T
 
 // Every combination of a mix, a blanket and a heater that the pour allows.
 pub fn Job.treatments_for(self, pour: Pour) -> List<Treatment> {
+  claim every treatment: Treatment { is_among(treatment, result) == @offers(pour, treatment) }
+
+  mixes = @mixes.filter(mix => allows(pour.mixes, mix.name))
+  blankets = equipment_choices(@blankets, pour.blankets, item => item.name)
+  heaters = equipment_choices(@heaters, pour.heaters, item => item.name)
+  prove every mix: PricedMix { is_among(mix, mixes) == @offers_mix(pour, mix) }
+  prove every blanket: Blanket? {
+    is_among(blanket, blankets) == @offers_blanket(pour, blanket)
+  }
+
+  prove every heater: Heater? { is_among(heater, heaters) == @offers_heater(pour, heater) }
+  combinations(mixes, blankets, heaters)
+}
+
+fn combinations(mixes: [PricedMix], blankets: [Blanket?], heaters: [Heater?]) -> List<Treatment> {
+  claim every made in result {
+    is_among(made.mix, mixes)
+      and is_among(made.blanket, blankets)
+      and is_among(made.heater, heaters)
+  }
+
+  claim every mix in mixes {
+    every blanket in blankets {
+      every heater in heaters { is_among(Treatment { mix, blanket, heater }, result) }
+    }
+  }
+
   var treatments = List<Treatment>()
-  for mix in @mixes.filter(mix => allows(pour.mixes, mix.name)) {
-    for blanket in equipment_choices(@blankets, pour.blankets, item => item.name) {
-      for heater in equipment_choices(@heaters, pour.heaters, item => item.name) {
-        treatments.push(Treatment { mix, blanket, heater })
-      }
+  for mix in mixes {
+    for blanket in blankets {
+      for heater in heaters { treatments.push(Treatment { mix, blanket, heater }) }
     }
   }
 
