@@ -3,7 +3,7 @@ import ./bill { Bill }
 import ./cure { Site }
 import ./job { Job, are_distinct }
 import ./rotation { Rotation }
-import ./search { Solution }
+import ./search { NoPlan, Solution }
 import ./weather { Forecast }
 
 pub type Plan {
@@ -38,6 +38,21 @@ pub fn Plan.new(job: Job, take forecast: Forecast) -> Plan {
     every set in result.sets { serves_its_pours(set.rotation, job) }
   }
 
+  // No other choice of treatments is cheaper for any set, and so none is for the job.
+  claim if succeeds {
+    every set in result.sets {
+      search.is_candidate(set.rotation, result.site, job, set.rotation.forms)
+        and search.is_cheapest(set.rotation, result.site, job, set.rotation.forms)
+    }
+  }
+
+  // A job is only turned down if no choice of treatments gets some set through its pours.
+  claim if fails NoPlan { .. } {
+    any forms in job.forms {
+      search.is_impossible(Site { forecast: old forecast, crew: job.crew }, job, forms)
+    }
+  }
+
   site = Site { forecast, crew: job.crew }
   var sets = List<Solution>()
   for index, forms in job.forms {
@@ -47,6 +62,11 @@ pub fn Plan.new(job: Job, take forecast: Forecast) -> Plan {
 
     invariant every set in sets {
       any at in 0..index { job.forms[at].name == set.rotation.forms.name }
+    }
+
+    invariant every set in sets {
+      search.is_candidate(set.rotation, site, job, set.rotation.forms)
+        and search.is_cheapest(set.rotation, site, job, set.rotation.forms)
     }
 
     invariant are_distinct(set_names(sets))

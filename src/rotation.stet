@@ -2,7 +2,7 @@
 import ./bill { Bill, Usage, WholeDays }
 import ./calendar { Day, Hour, day_of }
 import ./cure { Refusal, Release, Setup, Site }
-import ./job { FormSet, Pour, Treatment, WholeHours }
+import ./job { FormSet, Pour, Price, Treatment, WholeHours }
 import ./section { Section }
 import ./weather { Forecast }
 
@@ -49,6 +49,11 @@ pub type Rotation {
     every earlier in 0..later {
       @bookings[earlier].release.hour + @forms.move_hours <= @bookings[later].placed
     }
+  }
+  // A pour's release and cost follow from its treatment and the hour that the forms were freed.
+  claim every index, booking in @bookings {
+    attempt(@site, @forms, booking.pour, booking.treatment, freed_by(@bookings[..index]))
+      == (booking.release.hour, booking.bill.total)
   }
   // The days charged are exactly the calendar days for which the set is held.
   claim @bookings.sum(booking => booking.rent_days) == days_held(@bookings)
@@ -132,12 +137,35 @@ pub fn Rotation.sums(self) -> Bill {
   bill.sum(@bookings.map(booking => booking.bill))
 }
 
+// The hour of release and the total that booking this pour would give, or none if it would fail.
+// Only claims call this.
+pub fn attempt(
+  site: Site,
+  forms: FormSet,
+  pour: Pour,
+  treatment: Treatment,
+  freed: Hour?,
+) -> (Hour, Price)? {
+  placed = placing_hour(site, forms, pour, freed) catch _ { return none }
+  release = cure.release(site, Setup { pour, forms, treatment }, placed) catch _ { return none }
+  used = usage(freed, placed, release.hour, release.fuel_hours)
+  charges = bill.for_pour(pour, forms, treatment, used) catch _ { return none }
+  (release.hour, charges.total)
+}
+
 // Gives the set its next pour.
 pub fn Rotation.book(edit self, site: Site, pour: Pour, treatment: Treatment) {
   proved require identical(site, @site)
 
   claim identical(@site, old @site) and identical(@forms, old @forms)
   claim if succeeds { identical(@pours(), (old self).pours() + [pour]) }
+  claim if succeeds {
+    @bookings.last() is some(booking)
+      and identical(@bookings, old @bookings + [booking])
+      and identical(booking.treatment, treatment)
+      and attempt(site, @forms, pour, treatment, freed_by(old @bookings))
+        == (booking.release.hour, booking.bill.total)
+  }
 
   freed = @freed()
   placed = placing_hour(site, @forms, pour, freed)

@@ -4,12 +4,14 @@
 // be chosen one at a time. But later pours depend only on the hour at which the forms are freed. So
 // a forward pass finds each hour at which that can happen, a backward pass finds the least that
 // the remaining pours cost from there, and a last pass books the best treatments.
+part proofs/search
+
 import parallel
 import ./bill { Bill }
 import ./calendar { Hour }
 import ./cure { Refusal, Setup, Site }
-import ./job { FormSet, Job, Pour, Price, Treatment, WholeHours }
-import ./rotation { Rotation }
+import ./job { FormSet, Job, Pour, Price, Treatment, WholeHours, is_among }
+import ./rotation { Booking, Rotation, freed_by }
 
 // `with_later_pours` is this bill plus the least that the set's later pours then cost. It's none if
 // they can't all be done.
@@ -41,52 +43,116 @@ type Stage {
   // done.
   later_costs: Map<Hour, Price> = Map(),
 }
-
-pub fn cheapest(site: Site, job: Job, forms: FormSet) -> Solution {
-  claim if succeeds {
-    identical(result.rotation.site, site) and identical(result.rotation.forms, forms)
+  // A saved trial is never for another hour or treatment.
+  claim every placed, trials in @trials {
+    trials.size == @treatments.size and every index, trial in trials {
+      trial.is_true_to(ending(@site, @forms, @pour, @treatments[index], placed))
+    }
   }
 
-  claim if succeeds { identical(result.rotation.pours(), job.pours_on(forms)) }
+// Any way at all to book the set's pours in order, with treatments that the job offers them.
+pub spec fn is_candidate(rotation: Rotation, site: Site, job: Job, forms: FormSet) -> Bool {
+  identical(rotation.site, site)
+    and identical(rotation.forms, forms)
+    and identical(rotation.pours(), job.pours_on(forms))
+    and every booking in rotation.bookings { job.offers(booking.pour, booking.treatment) }
+}
+
+pub spec fn cents_for(bookings: [Booking]) -> Int {
+  bookings.sum(booking => booking.bill.total.units)
+}
+
+pub spec fn is_impossible(site: Site, job: Job, forms: FormSet) -> Bool {
+  every rival: Rotation { not is_candidate(rival, site, job, forms) }
+}
+
+pub spec fn is_cheapest(chosen: Rotation, site: Site, job: Job, forms: FormSet) -> Bool {
+  every rival: Rotation {
+    not is_candidate(rival, site, job, forms)
+      or cents_for(chosen.bookings) <= cents_for(rival.bookings)
+  }
+}
+
+pub fn cheapest(site: Site, job: Job, forms: FormSet) -> Solution {
+  claim if succeeds { is_candidate(result.rotation, site, job, forms) }
+  claim if succeeds { is_cheapest(result.rotation, site, job, forms) }
+  claim if fails NoPlan { .. } { is_impossible(site, job, forms) }
+
+  var stages = explore(site, job, forms)
+  find_later_costs(edit stages)
+  book_best(site, job, forms, stages)
+}
+
+fn explore(site: Site, job: Job, forms: FormSet) -> List<Stage> {
+  claim if succeeds {
+    result.size == job.pours_on(forms).size
+      and are_for(result, site, job, forms)
+      and are_explored(result)
+  }
+
+  claim if fails NoPlan { .. } { is_impossible(site, job, forms) }
 
   var stages = List<Stage>(), freed_hours: List<Hour?> = [none]
-  pours = job.pours.filter(pour => pour.forms == forms.name)
-  for index, pour in pours {
-    invariant stages.size == index
-      and every at, stage in stages { identical(stage.pour, pours[at]) }
+  for index, pour in job.pours.filter(pour => pour.forms == forms.name) {
+    invariant stages.size == index and are_for(stages, site, job, forms)
+    invariant are_explored(stages)
+    invariant every freed: Hour? {
+      not may_be_freed(stages, index, freed) or freed_hours.has(freed)
+    }
 
-    var stage = Stage { site, forms, pour, treatments: job.treatments_for(pour) }
-    for freed in freed_hours { stage.run_trials(freed) }
+    stage = Stage.new(site, job, forms, pour, freed_hours)
     releases = stage.release_hours()
-    if releases.is_empty() { fail stage.no_plan(freed_hours[0]) }
+    prove are_for(stages + [stage], site, job, forms)
+    prove are_explored(stages + [stage])
+    if releases.is_empty() {
+      prove every rival: Rotation {
+        if is_candidate(rival, site, job, forms) { false }
+      } by {
+        is_reached(stages + [stage], rival, site, job, forms, index + 1)
+      }
+
+      fail stage.no_plan(freed_hours[0])
+    }
+
     freed_hours = releases.map(hour => some(hour))
     stages.push(stage)
   }
 
-  find_later_costs(edit stages)
+  stages
+}
 
-  var solution = Solution { rotation: Rotation(site, forms), comparisons: [] }
-  for index, stage in stages {
-    invariant identical(solution.rotation.pours(), pours[..index])
+fn Stage.new(site: Site, job: Job, forms: FormSet, pour: Pour, freed_hours: [Hour?]) -> Stage {
+  from site, forms
 
-    comparison = stage.compare(solution.rotation.freed())
-    solution.rotation.book(site, stage.pour, stage.treatments[comparison.chosen]) catch Refusal(_) {
-      panic("this treatment worked in its trial")
-    }
+  claim result.is_for(site, job, forms, pour)
+  claim every freed in freed_hours { result.has_tried(freed) }
 
-    solution.comparisons.push(comparison)
+  var stage = Stage { site, forms, pour, treatments: job.treatments_for(pour) }
+  for index, freed in freed_hours {
+    invariant stage.is_for(site, job, forms, pour)
+    invariant every earlier in 0..index { stage.has_tried(freed_hours[earlier]) }
+
+    stage.run_trials(freed)
   }
 
-  solution
+  stage
 }
 
 fn Stage.run_trials(edit self, freed: Hour?) {
+  claim identical(self, Stage { ..old self, trials: @trials })
+  claim @has_tried(freed)
+  claim every hour: Hour {
+    if may_end_at(old @trials, hour) { may_end_at(@trials, hour) }
+  }
+
   placed = rotation.placing_hour(@site, @forms, @pour, freed) catch _ { return }
   if @trials.has(placed) { return }
   @trials[placed] = parallel.map(@treatments, treatment => @trial(treatment, placed))
 }
 
 fn Stage.trial(self, treatment: Treatment, placed: Hour) -> Trial {
+  claim result.is_true_to(ending(@site, @forms, @pour, treatment, placed))
+
   release = cure.release(
     @site,
     Setup { pour: @pour, forms: @forms, treatment },
@@ -100,11 +166,13 @@ fn Stage.trial(self, treatment: Treatment, placed: Hour) -> Trial {
 
 // Earliest first.
 fn Stage.release_hours(self) -> List<Hour> {
+  claim every hour: Hour {
+    if may_end_at(@trials, hour) { result.has(hour) }
+  }
+
   var hours = Set<Hour>()
   for _, trials in @trials {
-    for trial in trials {
-      if trial is :released(hour, _) { hours.add(hour) }
-    }
+    hours.extend(trials.filter_map(trial => if trial is :released(hour, _) { hour } else { none }))
   }
 
   hours.keys().sorted()
@@ -112,23 +180,114 @@ fn Stage.release_hours(self) -> List<Hour> {
 
 fn find_later_costs(edit stages: List<Stage>) {
   claim stages.size == (old stages).size
-  claim every index, stage in stages { identical(stage.pour, (old stages)[index].pour) }
+  claim every index, stage in stages {
+    identical(stage, Stage { ..(old stages)[index], later_costs: stage.later_costs })
+  }
+
+  claim if succeeds { are_priced(stages) }
 
   for index in reverse 0..stages.size {
-    for hour in stages[index].release_hours() {
-      if index == stages.size - 1 {
-        stages[index].later_costs[hour] = 0
-      } else if best_of(stages[index + 1].outcomes(hour)) is some((cost, _, _)) {
-        stages[index].later_costs[hour] = cost
+    invariant every at in index..stages.size { is_priced(stages, at) }
+
+    costs = least_costs(stages.get(index + 1), stages[index].release_hours())
+    stages[index].later_costs = costs
+  }
+}
+
+// The least that the next pour and those after it cost, from each of these hours.
+fn least_costs(next: read Stage?, hours: [Hour]) -> Map<Hour, Price> {
+  claim if succeeds {
+    every hour in hours {
+      if next is some(stage) {
+        stage.is_least(result.get(hour), hour)
+      } else {
+        result.get(hour) is some(cost) and cost == 0
       }
     }
   }
+
+  var costs = Map<Hour, Price>()
+  for index, hour in hours {
+    invariant every known, cost in costs {
+      if next is some(stage) { stage.is_least(cost, known) } else { cost == 0 }
+    }
+
+    invariant every at in 0..index {
+      costs.has(hours[at]) or (next is some(stage) and stage.is_least(none, hours[at]))
+    }
+
+    if next is not some(stage) {
+      costs[hour] = 0
+    } else if best_of(stage.outcomes(hour)) is some((cost, _, _)) {
+      costs[hour] = cost
+    }
+  }
+
+  costs
+}
+
+fn book_best(site: Site, job: Job, forms: FormSet, stages: [Stage]) -> Solution {
+  proved require stages.size == job.pours_on(forms).size and are_for(stages, site, job, forms)
+  proved require are_explored(stages) and are_priced(stages)
+
+  claim if succeeds { is_candidate(result.rotation, site, job, forms) }
+  claim if succeeds { is_cheapest(result.rotation, site, job, forms) }
+
+  var solution = Solution { rotation: Rotation(site, forms), comparisons: [] }
+  spec var least: Price = 0
+  for index, stage in stages {
+    invariant identical(solution.rotation.pours(), job.pours_on(forms)[..index])
+    invariant every booking in solution.rotation.bookings {
+      job.offers(booking.pour, booking.treatment)
+    }
+
+    invariant may_be_freed(stages, index, freed_by(solution.rotation.bookings))
+    invariant index == 0 or stages[0].is_least(least, none)
+    invariant if freed_by(solution.rotation.bookings) is some(hour) {
+      index > 0
+        and stages[index - 1].later_costs.get(hour) is some(later)
+        and cents_for(solution.rotation.bookings) + later.units <= least.units
+    }
+
+    comparison = stage.compare(solution.rotation.freed())
+    spec least = if index == 0 { comparison.least } else { least }
+    prove index == 0 or is_priced(stages, index - 1)
+    prove stage.has_tried(solution.rotation.freed())
+    solution.rotation.book(site, stage.pour, stage.treatments[comparison.chosen]) catch Refusal(_) {
+      panic("this treatment worked in its trial")
+    }
+
+    solution.comparisons.push(comparison)
+  }
+
+  prove cents_for(solution.rotation.bookings) <= least.units
+  prove every rival: Rotation {
+    if is_candidate(rival, site, job, forms) { least.units <= cents_for(rival.bookings) }
+  } by {
+    if stages.size > 0 { costs_no_less(stages, rival, site, job, forms, 0, least) }
+  }
+
+  solution
 }
 
 // Returns the best outcome's cost, release and index, which is also the order that they rank in.
 fn best_of(outcomes: [Outcome]) -> (Price, Hour, Size)? {
+  claim every outcome in outcomes {
+    if outcome.cents() is some(cents) { result is some((cost, _, _)) and cost.units <= cents }
+  }
+
+  claim if result is some((cost, _, index)) {
+    index < outcomes.size and outcomes[index].cents() == cost.units
+  }
+
   var ranks = List<(Price, Hour, Size)>()
   for index, outcome in outcomes {
+    invariant every at in 0..index {
+      if outcomes[at].cents() is some(cents) {
+        any rank in ranks { rank.0.units == cents }
+      }
+    }
+
     if outcome is :works(quote) and quote.with_later_pours is some(cost) {
       ranks.push((cost, quote.released, index))
     }
@@ -139,6 +298,11 @@ fn best_of(outcomes: [Outcome]) -> (Price, Hour, Size)? {
 
 // The outcome of each treatment, if the forms were freed at this hour.
 fn Stage.outcomes(self, freed: Hour?) -> List<Outcome> {
+  claim if succeeds { result.size == @treatments.size }
+  claim if succeeds {
+    every index, outcome in result { outcome.cents() == @cost_with(index, freed) }
+  }
+
   placed = rotation.placing_hour(@site, @forms, @pour, freed) catch refusal {
     return List.filled(@treatments.size, Outcome.refused(refusal))
   }
@@ -159,6 +323,10 @@ fn Stage.quote(self, released: Hour, charges: Bill) -> Quote {
 }
 
 fn Stage.compare(self, freed: Hour?) -> Comparison {
+  claim if succeeds {
+    @is_least(result.least, freed) and @cost_with(result.chosen, freed) == result.least.units
+  }
+
   outcomes = @outcomes(freed)
   (least, _, chosen) = best_of(outcomes) else panic("the forward pass found a way through")
   options = List.filled_by(outcomes.size, index => (@treatments[index], outcomes[index]))
