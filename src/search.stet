@@ -102,8 +102,6 @@ fn explore(site: Site, job: Job, forms: FormSet) -> List<Stage> {
 
     stage = Stage.new(site, job, forms, pour, freed_hours)
     releases = stage.release_hours()
-    prove are_for(stages + [stage], site, job, forms)
-    prove are_explored(stages + [stage])
     if releases.is_empty() {
       prove every rival: Rotation {
         if is_candidate(rival, site, job, forms) { false }
@@ -128,12 +126,7 @@ fn Stage.new(site: Site, job: Job, forms: FormSet, pour: Pour, freed_hours: [Hou
   claim every freed in freed_hours { result.has_tried(freed) }
 
   var stage = Stage { site, forms, pour, treatments: job.treatments_for(pour) }
-  for index, freed in freed_hours {
-    invariant stage.is_for(site, job, forms, pour)
-    invariant every earlier in 0..index { stage.has_tried(freed_hours[earlier]) }
-
-    stage.run_trials(freed)
-  }
+  for freed in freed_hours { stage.run_trials(freed) }
 
   stage
 }

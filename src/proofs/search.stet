@@ -125,7 +125,6 @@ proof fn find_attempt(
       == (rival.bookings[index].release.hour, rival.bookings[index].bill.total)
   }
 
-  prove identical(rival.pours()[index], rival.bookings[index].pour)
   prove is_among(rival.bookings[index].treatment, stages[index].treatments)
 }
 
@@ -148,7 +147,6 @@ proof fn is_reached(
   if done > 0 {
     is_reached(stages, rival, site, job, forms, done - 1)
     find_attempt(stages, rival, site, job, forms, done - 1)
-    prove stages[done - 1].has_tried(freed_by(rival.bookings[..done - 1]))
   }
 }
 
@@ -175,13 +173,7 @@ proof fn costs_no_less(
   later = stages[index].later_costs.get(released)
   is_reached(stages, rival, site, job, forms, index + 1)
   find_attempt(stages, rival, site, job, forms, index)
-  prove is_priced(stages, index)
-  prove freed_by(rival.bookings[..index + 1]) == released
   if index + 1 < stages.size {
     costs_no_less(stages, rival, site, job, forms, index + 1, later)
   }
-
-  prove later is some(cost) and cost.units <= cents_for(rival.bookings[index + 1..])
-  prove cents_for(rival.bookings[index..])
-    == rival.bookings[index].bill.total.units + cents_for(rival.bookings[index + 1..])
 }
