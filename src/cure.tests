@@ -227,3 +227,33 @@ test "no strength or weather is made up" {
     january_at(1, 0) - 1,
   ) fails Refusal.before_forecast
 }
+
+test "each hour of a cure has that hour's weather, and later days change nothing" {
+  (pour, forms, treatment) = (Pour { ..wall(), required_psi: 1500.0 }, panels(), untreated())
+  setup = Setup { pour, forms, treatment }
+  sites = [50.0, -50.0].map(later_f => {
+    days = List.filled_by(8, day => {
+      low_f = if day < 4 { 45.0 + F64(day) } else { later_f }
+      weather.DailyWeather {
+        date: samples.january(4 + day),
+        low_f,
+        high_f: low_f + 30.0,
+        wind_mph: F64(day * 5),
+      }
+    })
+
+    Site { forecast: Forecast(days), crew: Crew {} }
+  })
+
+  released = release(sites[0], setup, january_at(4, 8))
+  expect release(sites[1], setup, january_at(4, 8)) == released
+
+  var expected = Section(12.0, 60.0)
+  for hour in january_at(4, 8)..released.hour {
+    air = sites[0].forecast.air_at(hour)
+    formed = Exposure(air.temperature_f, air.wind_mph, 1.0)
+    expected.advance_hour(standard_mix(), formed, formed)
+  }
+
+  expect released.section == expected
+}

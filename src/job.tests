@@ -44,3 +44,31 @@ test "a mistake in the job is named" {
 }
 
 expect parse(`{"forms": [], "mixes": [], "pours": []}`) fails JobError.nothing_listed("pours")
+
+test "a field that's left out has the default that README.md gives" {
+  job = parse("""
+    \{
+      "forms": [\{"name": "f", "rent_per_day": 1, "r_value": 1}],
+      "mixes": [\{"name": "m", "cement_lb_per_yard": 1, "strength": [\{"days": 1, "psi": 1}]}],
+      "blankets": [\{"name": "b", "r_value": 1, "covers_sq_ft": 1, "rent_per_day": 1}],
+      "pours": [\{
+        "name": "p", "forms": "f", "earliest": "2027-01-04", "shape": "wall",
+        "thickness_in": 1, "area_sq_ft": 1, "placed_f": 60, "required_psi": 1
+      }]
+    }
+    """)
+
+  mix = job.mixes[0].properties.value
+  expect (job.pours[0].hour, job.pours[0].max_gap_f) == (8, 35.0)
+  expect job.forms[0].move_hours == 0
+  expect job.mixes[0].extra_per_yard == 0 and job.blankets[0].rental.value.setup == 0
+  expect [mix.lab_f, mix.set_hours, mix.heat_btu_per_lb, mix.half_heat_hours, mix.activation_k]
+    == [73.0, 6.0, 170.0, 20.0, 5000.0]
+  expect (job.crew.days.size, job.crew.strips_from, job.crew.strips_until) == (7, 0, 23)
+}
+
+test "a crew needs one working day, and no more" {
+  weekdays = `["mon", "tue", "wed", "thu", "fri"]`
+  expect parse(example_job.replace(weekdays, `["sun"]`)).crew.days == [:sun]
+  expect parse(example_job.replace(weekdays, "[]")) fails json.Error { .. }
+}

@@ -46,3 +46,31 @@ test "a curve that's empty, unsorted, falling or earlier than the set is refused
     `{"cement_lb_per_yard": 540, "strength": [` + curve + "]}"
   ) fails json.Error { .. }
 }
+
+type Quarters = Int where 0 <= it <= 4
+
+// Every claim about strength or frost rests on `psi_at`, so it's tried on curves of any shape,
+// including level ones.
+test "any lab curve is met at each result, and followed in straight lines between" (
+  steps: [(u8, u8); 4],
+  set_hours: u8,
+  quarters: Quarters,
+) {
+  var points: List<(F64, F64)> = [(F64(set_hours) + 1.0, 0.0)], psi = 1.0
+  for (hours, gain) in steps {
+    psi += F64(gain) * 10.0
+    points.push((points[points.size - 1].0 + F64(hours) + 1.0, psi))
+  }
+
+  strength = points[1..].map(point => LabResult { days: point.0 / 24.0, psi: point.1 })
+  drawn = Mix { strength, set_hours: points[0].0, cement_lb_per_yard: 0.0 }
+  share = F64(quarters) / 4.0
+  for index in 1..points.size {
+    (from, to) = (points[index - 1], points[index])
+    age = from.0 * (1.0 - share) + to.0 * share
+    expect is_near(drawn.psi_at(age), from.1 * (1.0 - share) + to.1 * share, 1e-6)
+  }
+
+  expect drawn.psi_at(points[0].0 * share) == 0.0
+  expect drawn.psi_at(1e9) == psi
+}

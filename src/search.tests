@@ -243,3 +243,17 @@ test "the pour that can't be done is named, with each treatment's reason" {
   expect failure?.pour == "late"
   expect failure?.refusals.map(refused => refused.1) == List.filled(4, Refusal.still_in_forms)
 }
+
+// The first pour frees the forms on the 30th with a blanket or a heater, and later without.
+test "the reasons given are those for the earliest that the forms could be free" {
+  site = Site { forecast: steady(40.0), crew: Crew {} }
+  first = Pour { ..wall(), earliest: january(28), hour: 0 }
+  second = Pour { ..wall(), name: "second", hour: 0, required_psi: 4000.0 }
+  stages = explore(site, job_of([first]), panels())
+  releases = stages[0].release_hours()
+  expect releases[0] < samples.january_at(31, 0) < releases[releases.size - 1]
+  expect cheapest(site, job_of([first, second]), panels()) fails NoPlan {
+    pour: "second",
+    refusals: [(_, :still_in_forms), ..],
+  }
+}

@@ -85,3 +85,29 @@ test "the faces and the core agree with a much finer solver" {
     expect is_near(section.heat_hours[layer] / ages[fine_layer], 1.0, 0.03)
   }
 }
+
+// The claims can't see a temperature that's impossible, or not a number, which would pass for one
+// that isn't freezing.
+test "at the extremes of the input, heat comes only from the air and the cement" {
+  properties = Mix {
+    ..standard_mix(),
+    cement_lb_per_yard: each(0.0, 2000.0),
+    heat_btu_per_lb: 300.0,
+    half_heat_hours: each(0.1, 1000.0),
+    activation_k: each(1000.0, 10_000.0),
+    lab_f: each(40.0, 180.0),
+  }
+
+  (placed_f, air_f) = (each(32.0, 140.0), each(-130.0, 212.0))
+  (bare, covered) = (Exposure(air_f, 250.0, 0.0), Exposure(air_f, 0.0, 200.0))
+  var section = Section(each(1.0, 240.0), placed_f)
+  for _ in 0..24 {
+    ages = section.lab_hours
+    section.advance_hour(properties, bare, covered)
+    rise = properties.cement_lb_per_yard / 27.0 * 300.0 / 36.0
+    for layer, temperature in section.temperatures {
+      expect min(placed_f, air_f) - 1e-6 <= temperature <= max(placed_f, air_f) + rise + 1e-6
+      expect 0.0 <= section.lab_hours[layer] - ages[layer] <= properties.max_credited_rate() + 1e-6
+    }
+  }
+}

@@ -1,6 +1,6 @@
 import ./job { Treatment }
 import ./rotation { Rotation }
-import ./samples { burner, january, panels, quilt, steady, untreated, wall }
+import ./samples { burner, january, january_at, panels, quilt, steady, untreated, wall }
 
 fn warnings_at(air_f: F64, pour: Pour, treatment: Treatment = untreated()) -> List<Warning> {
   site = cure.Site { forecast: steady(air_f), crew: calendar.Crew {} }
@@ -31,4 +31,56 @@ test "a pour that's released with under 500 psi may still freeze" {
 
 test "a release on the forecast's last day can't be followed up" {
   expect warnings_at(60.0, Pour { ..wall(), earliest: january(30), hour: 0 }) == [:forecast_ends]
+}
+
+test "the heat is judged at the warmest layer's peak, against 160 F" {
+  pour = Pour { ..wall(), thickness_in: 72, placed_f: each(74.0, 75.0) }
+  site = cure.Site { forecast: steady(70.0), crew: calendar.Crew {} }
+  var rotation = Rotation(site, panels())
+  rotation.book(site, pour, untreated())
+  var peak_f = 0.0, peak_hour = rotation.bookings[0].placed
+  for snapshot in history.in_forms(site.forecast, panels(), rotation.bookings[0]) {
+    for temperature in snapshot.section.temperatures {
+      if temperature > peak_f {
+        peak_f = temperature
+        peak_hour = snapshot.hour
+      }
+    }
+  }
+
+  expect 159.0 < peak_f < 161.0
+  expect warnings_at(70.0, pour).has(:overheats(peak_f, peak_hour)) == (peak_f > 160.0)
+}
+
+// The forecast's last hour is 23:00 on the 31st.
+test "the 24 hours after release are watched, and no more" {
+  (strips_from, expected) = each((23, List<Warning>()), (0, [:forecast_ends]))
+  crew = calendar.Crew { strips_from, strips_until: strips_from }
+  site = cure.Site { forecast: steady(60.0), crew }
+  var rotation = Rotation(site, panels())
+  rotation.book(site, Pour { ..wall(), earliest: january(30), required_psi: 100.0 }, untreated())
+  expect rotation.bookings[0].release.hour
+    == if strips_from == 23 { january_at(30, 23) } else { january_at(31, 0) }
+  expect for_booking(site.forecast, panels(), rotation.bookings[0]) == expected
+}
+
+test "each warning says what happened, and when" {
+  hour = january_at(11, 8)
+  (warning, text) = each(
+    (
+      Warning.overheats(161.26, hour),
+      "the concrete passes 160 F, reaching 161.3 F on Mon 2027-01-11 08:00",
+    ),
+    (
+      Warning.gap_in_forms(36.0, hour),
+      "before release, the gap reaches 36.0 F on Mon 2027-01-11 08:00",
+    ),
+    (
+      Warning.frost_when_bare(hour),
+      "if left bare, it freezes with under 500 psi on Mon 2027-01-11 08:00",
+    ),
+    (Warning.forecast_ends, "the forecast ends too soon to check the day after release"),
+  )
+
+  expect "{warning}" == text
 }

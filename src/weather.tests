@@ -33,3 +33,9 @@ test "impossible weather is refused" {
 }
 
 expect parse(header) fails ForecastError.empty
+
+test "the first and last days stand in for their missing neighbors" {
+  forecast = parse("{header}2027-01-11,20,40,5\n2027-01-12,30,60,5\n")
+  expect samples.is_near(forecast.air_at(january_at(11, 0)).temperature_f, 25.66, 0.01)
+  expect samples.is_near(forecast.air_at(january_at(12, 23)).temperature_f, 41.66, 0.01)
+}

@@ -10,3 +10,10 @@ if grep -vxFf report quoted; then
   echo "README.md has the lines above, and the report doesn't"
   exit 1
 fi
+
+# Output that's lost has an exit code of its own.
+if [ -w /dev/full ]; then
+  code=0
+  "$PROGRAM" "$project/examples/job.json" "$project/examples/weather.csv" > /dev/full || code=$?
+  [ "$code" -eq 3 ] || { echo "a full disk gave exit code $code"; exit 1; }
+fi
