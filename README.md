@@ -98,21 +98,39 @@ others. The model hasn't been compared with measurements from real pours.
 ## What's proved, and what's tested
 
 Proved, for every plan:
-- In the state recorded for each release, every layer has the required strength, and no two layers
-  differ by more than the allowed gap.
+- Every pour is in it exactly once, on its own set of forms, in the order listed, and with a mix,
+  blanket and heater that it may use.
+- The state recorded at a release is the one that the model gives that pour, stepped hour by hour
+  from its placing. In it, every layer has the required strength, and no two layers differ by more
+  than the allowed gap.
+- At no whole hour from placing through release is a layer below 32 F with under 500 psi.
+- Each pour is placed on the first working day that it and its forms are ready, and released at the
+  first hour that strength, the gap and the crew allow.
 - A set's pours never overlap, and it has its time to move between them.
 - A set's rent is its daily rate times the calendar days from its first pour to its last release.
+- Blankets and heaters cost their prices for whole units and the pour's calendar days, plus the
+  recorded hours of fuel. A mix's extra cost is its price for the volume, to the nearest cent.
 - Each total is the sum of its four costs, and the job's total is that of its pours, to the cent.
+- No other choice of mixes, blankets and heaters is cheaper, with each pour placed and released as
+  above. If the command says that no treatment works, then no choice gets through all the pours.
 - No hour outside the forecast is used.
 
-Only tested:
-- The temperatures and strengths themselves, against exact solutions, a finer solver and lab curves.
-- That a release is at the first working hour that the rules allow, and that nothing freezes first.
-- That the plan is the cheapest, against trying every combination on small jobs.
-- The amounts for heating, blankets and mixes, against sums worked by hand.
-- Reading the files, giving each pour to its set, the warnings, and printing.
+The proofs take these as they're written, so they're only tested:
+- The model's step of one hour: what each face is exposed to, and the heat and age that result.
+  It's compared with exact solutions, a finer solver and figures worked by hand, and tried at the
+  extremes of the input.
+- The strength at each age, against lab curves of any shape, and the hours of fuel that are burned.
+- The air at each hour, from the daily lows and highs, and which days and hours the crew works.
 
-Ranges in the input, and amounts too large to count in cents, are checked at run time.
+The proofs start at the job as it was read, and stop at the plan. These are only tested too:
+- Reading the files, and the defaults.
+- The "Job" column, and which of two equally cheap plans is chosen. Both are compared with trying
+  every combination, on small jobs with generated prices and weather.
+- The other rows of options, which pour is blamed when there's no plan, the warnings, and printing.
+- That the search finishes. It checks at run time that its passes agree, and stops if they don't.
+
+Ranges in the input, and amounts too large to count in cents, are checked at run time. Such an
+amount refuses the job, even if it's for an option that wouldn't have been chosen.
 
 On four cores, with two sets of forms and eight treatments for each pour, 40 pours take about 2
 seconds and 200 about 25.
