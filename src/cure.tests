@@ -257,3 +257,26 @@ test "each hour of a cure has that hour's weather, and later days change nothing
 
   expect released.section == expected
 }
+
+// Places a thin deck, and cures it through these rows of weather.
+fn deck_cured(rows: Str, required_psi: F64, placed: Hour) -> Release {
+  pour = Pour { ..wall(), shape: :deck, thickness_in: 4, placed_f: 55.0, required_psi }
+  (forms, treatment) = (FormSet { ..panels(), r_value: 0.9 }, untreated())
+  site = Site { forecast: weather.parse("date,low_f,high_f,wind_mph\n{rows}"), crew: Crew {} }
+  release(site, Setup { pour, forms, treatment }, placed)
+}
+
+test "a pour isn't passed as safe from frost on a night whose evening wasn't forecast" {
+  rows = "2027-01-11,30,55,10\n2027-01-12,45,65,5\n2027-01-13,45,65,5\n2027-01-14,45,65,5\n"
+  midnight = january_at(11, 0)
+  expect deck_cured("2027-01-10,10,25,10\n{rows}", 1000.0, midnight) fails Refusal.freezes
+  expect deck_cured(rows, 1000.0, midnight) fails Refusal.before_forecast
+}
+
+test "forms don't come off on an evening whose night wasn't forecast" {
+  rows = "2027-01-11,45,65,15\n2027-01-12,45,65,15\n"
+  cold_front = "2027-01-13,10,30,15\n"
+  morning = january_at(11, 8)
+  expect deck_cured(rows + cold_front, 965.0, morning).hour == january_at(12, 22)
+  expect deck_cured(rows, 965.0, morning) fails Refusal.still_in_forms
+}
