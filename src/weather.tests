@@ -39,3 +39,33 @@ test "the first and last days stand in for their missing neighbors" {
   expect samples.is_near(forecast.air_at(january_at(11, 0)).temperature_f, 25.66, 0.01)
   expect samples.is_near(forecast.air_at(january_at(12, 23)).temperature_f, 41.66, 0.01)
 }
+
+type Reading = Int where 0 <= it <= 100
+type Place = Int where 0 <= it <= 4
+
+// The proofs keep a plan within a forecast's hours. This is why those hours can be relied on.
+test "the air at each hour of a forecast is the same whatever days come before and after it" (
+  readings: [(Reading, Reading, Reading); 5],
+  one_end: Place,
+  other_end: Place,
+) {
+  days = List.filled_by(5, index => {
+    (low, swing, wind) = readings[index]
+    DailyWeather {
+      date: january(11 + index),
+      low_f: F64(low),
+      high_f: F64(low + swing),
+      wind_mph: F64(wind),
+    }
+  })
+
+  (first, last) = (min(one_end, other_end), max(one_end, other_end))
+  (whole, excerpt) = (Forecast(days), Forecast(days[first..last + 1]))
+  for hour in excerpt.first_hour()..=excerpt.last_hour() {
+    expect excerpt.air_at(hour) == whole.air_at(hour)
+  }
+
+  // No hour between the first low and the last high is held back.
+  expect excerpt.first_hour() <= january_at(11 + first, 5)
+  expect excerpt.last_hour() >= january_at(11 + last, 15)
+}
