@@ -13,9 +13,6 @@ SPEC.md is a brief, so each of these is a decision that the owner may want to ch
    treatment is ruled out if any layer falls below 32 F before it has 500 psi, as in ACI 306.
 5. **May a pour wait for better weather, or change places with another?** No. Each set takes its
    pours in the order listed, as early as it can. To hold a pour back, move its `earliest` date.
-6. **What's the air at the two ends of the forecast?** The last evening cools toward that day's own
-   low, and the first night cools from that day's own high, since the neighboring days aren't
-   known. A plan may use those hours. To keep it off them, enter one more day at each end.
 
 ## Rules that must always hold
 1. Forms never come off until the weakest layer has the required strength.

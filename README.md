@@ -50,7 +50,9 @@ bad input, and 3 if the output couldn't be written.
 ## What to enter
 
 **The weather** is a CSV file with `date`, `low_f`, `high_f` and `wind_mph`, and a row for every
-day from the first pour to the last release. Past the real forecast, enter seasonal averages.
+day from the first pour to the last release. It covers the hours from the first day's low, at 05:00,
+to the last day's high, at 15:00, so an earlier pour or a later release needs one more row. Past the
+real forecast, enter seasonal averages.
 
 **The job** is a JSON file like [examples/job.json](examples/job.json). Prices are dollars and
 cents, and temperatures are Fahrenheit. A field with a default may be left out, and so may
@@ -120,7 +122,9 @@ The proofs take these as they're written, so they're only tested:
   It's compared with exact solutions, a finer solver and figures worked by hand, and tried at the
   extremes of the input.
 - The strength at each age, against lab curves of any shape, and the hours of fuel that are burned.
-- The air at each hour, from the daily lows and highs, and which days and hours the crew works.
+- The air at each hour, from the daily lows and highs, and that it never depends on a day that
+  wasn't entered.
+- Which days and hours the crew works.
 
 The proofs start at the job as it was read, and stop at the plan. These are only tested too:
 - Reading the files, and the defaults.

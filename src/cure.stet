@@ -20,7 +20,7 @@ pub data Release { hour: Hour, section: Section, fuel_hours: WholeHours }
 pub table Refusal | reason: Str {
   weak_mix        | "the lab curve never reaches the required strength"
   freezes         | "freezes before it has 500 psi"
-  before_forecast | "would be placed before the forecast begins"
+  before_forecast | "would be placed before the forecast begins, at 05:00 on its first day"
   after_forecast  | "can't be placed before the forecast ends"
   still_in_forms  | "is still in its forms when the forecast ends"
 }

@@ -224,7 +224,7 @@ test "no strength or weather is made up" {
   expect release(
     site,
     Setup { pour, forms, treatment },
-    january_at(1, 0) - 1,
+    january_at(1, 4),
   ) fails Refusal.before_forecast
 }
 

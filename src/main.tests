@@ -43,7 +43,7 @@ test "options that fail, or leave no time for a later pour, say so" with scenari
 
 test "a pour outside the forecast gets reasons, and no plan" with scenarios {
   (first_day, last_day, pour, reason) = each(
-    (5, 20, "A", "would be placed before the forecast begins"),
+    (5, 20, "A", "would be placed before the forecast begins, at 05:00 on its first day"),
     (4, 6, "B", "can't be placed before the forecast ends"),
     (4, 7, "B", "is still in its forms when the forecast ends"),
   )

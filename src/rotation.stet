@@ -92,7 +92,8 @@ pub spec fn days_held(bookings: [Booking]) -> Int {
 pub spec fn freed_by(bookings: [Booking]) -> Hour? { bookings.last()?.release.hour }
 
 spec fn may_place(site: Site, forms: FormSet, pour: Pour, freed: Hour?, day: Day) -> Bool {
-  pour.earliest.day_number() <= day <= site.forecast.last_day
+  pour.earliest.day_number() <= day
+    and day * 24 + pour.hour <= site.forecast.last_hour()
     and site.crew.works_on(day)
     and (freed is not some(hour) or hour + forms.move_hours <= day * 24 + pour.hour)
 }
@@ -194,6 +195,7 @@ pub fn placing_hour(site: Site, forms: FormSet, pour: Pour, freed: Hour?) -> Hou
   first_day = if freed is some(hour) { max(earliest, day_of(hour)) } else { earliest }
   for day in first_day..=site.forecast.last_day {
     placed = calendar.hour_on(day, pour.hour)
+    if placed > site.forecast.last_hour() { break }
     is_moving = freed is some(hour) and placed - hour < forms.move_hours
     if not is_moving and site.crew.works_on(day) { return placed }
   }

@@ -28,6 +28,13 @@ test "a pour waits for its date, the forms, their move and the crew" {
   expect placed_after(january_at(5, 7), Int.max_value()) fails Refusal.after_forecast
 }
 
+test "nothing is placed after the forecast's last hour" {
+  site = Site { forecast: steady(60.0), crew: Crew {} }
+  last = Pour { ..wall(), earliest: january(31), hour: 15 }
+  expect placing_hour(site, panels(), last, none) == january_at(31, 15)
+  expect placing_hour(site, panels(), Pour { ..last, hour: 16 }, none) fails Refusal.after_forecast
+}
+
 test "any part of a calendar day is a whole day" {
   expect usage(none, january_at(4, 0), january_at(4, 23), 0).rent_days == 1
   expect usage(none, january_at(4, 23), january_at(5, 0), 0).rent_days == 2

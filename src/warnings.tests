@@ -30,7 +30,7 @@ test "a pour that's released with under 500 psi may still freeze" {
 }
 
 test "a release on the forecast's last day can't be followed up" {
-  expect warnings_at(60.0, Pour { ..wall(), earliest: january(30), hour: 0 }) == [:forecast_ends]
+  expect warnings_at(60.0, Pour { ..wall(), earliest: january(29), hour: 12 }) == [:forecast_ends]
 }
 
 test "the heat is judged at the warmest layer's peak, against 160 F" {
@@ -52,15 +52,15 @@ test "the heat is judged at the warmest layer's peak, against 160 F" {
   expect warnings_at(70.0, pour).has(:overheats(peak_f, peak_hour)) == (peak_f > 160.0)
 }
 
-// The forecast's last hour is 23:00 on the 31st.
+// The forecast's last hour is 15:00 on the 31st.
 test "the 24 hours after release are watched, and no more" {
-  (strips_from, expected) = each((23, List<Warning>()), (0, [:forecast_ends]))
+  (strips_from, expected) = each((15, List<Warning>()), (16, [:forecast_ends]))
   crew = calendar.Crew { strips_from, strips_until: strips_from }
   site = cure.Site { forecast: steady(60.0), crew }
   var rotation = Rotation(site, panels())
-  rotation.book(site, Pour { ..wall(), earliest: january(30), required_psi: 100.0 }, untreated())
-  expect rotation.bookings[0].release.hour
-    == if strips_from == 23 { january_at(30, 23) } else { january_at(31, 0) }
+  pour = Pour { ..wall(), earliest: january(30), hour: 0, required_psi: 100.0 }
+  rotation.book(site, pour, untreated())
+  expect rotation.bookings[0].release.hour == january_at(30, strips_from)
   expect for_booking(site.forecast, panels(), rotation.bookings[0]) == expected
 }
 

@@ -14,9 +14,15 @@ DailyWeather is csv.Csv
 
 pub data Air { temperature_f: F64, wind_mph: F64 }
 
-// `hours` begins at the midnight that starts the first day.
+const coldest_hour = 5
+const warmest_hour = 15
+const warming_hours = warmest_hour - coldest_hour
+const cooling_hours = 24 - warming_hours
+
+// `hours` runs from the first day's low through the last day's high. The air before and after that
+// depends on days that weren't forecast.
 pub type Forecast { pub readonly first_day: Day, pub readonly last_day: Day, hours: List<Air> }
-  claim @hours.size == (@last_day - @first_day + 1) * 24
+  claim @hours.size == @last_hour() - @first_hour() + 1
 
 pub type ForecastError = empty | out_of_sequence(previous: Date, found: Date)
 
@@ -29,9 +35,6 @@ pub ForecastError is Shown {
     }
   }
 }
-
-const coldest_hour = 5
-const warmest_hour = 15
 
 pub fn parse(text: Str) -> Forecast {
   Forecast.new(csv.decode<DailyWeather>(text, ',', csv.RecordOptions { trim_cells: true }))
@@ -50,16 +53,19 @@ pub fn Forecast.new(days: [DailyWeather]) -> Forecast {
     last_day = day
   }
 
-  hours = List.filled_by(days.size * 24, hour => Air {
-    temperature_f: temperature(days, hour / 24, hour % 24),
-    wind_mph: days[hour / 24].wind_mph,
+  hours = List.filled_by((days.size - 1) * 24 + warming_hours + 1, elapsed => {
+    hour = coldest_hour + elapsed
+    Air {
+      temperature_f: temperature(days, hour / 24, hour % 24),
+      wind_mph: days[hour / 24].wind_mph,
+    }
   })
 
   Forecast { first_day, last_day, hours }
 }
 
-pub fn Forecast.first_hour(self) -> Hour { calendar.hour_on(@first_day, 0) }
-pub fn Forecast.last_hour(self) -> Hour { calendar.hour_on(@last_day, 23) }
+pub fn Forecast.first_hour(self) -> Hour { calendar.hour_on(@first_day, coldest_hour) }
+pub fn Forecast.last_hour(self) -> Hour { calendar.hour_on(@last_day, warmest_hour) }
 
 pub fn Forecast.air_at(self, hour: Hour) -> Air {
   // Nothing relies on weather that wasn't forecast.
@@ -68,18 +74,15 @@ pub fn Forecast.air_at(self, hour: Hour) -> Air {
   @hours[hour - @first_hour()]
 }
 
-// The first and last days stand in for their missing neighbors.
 fn temperature(days: [DailyWeather], index: Int, hour: HourOfDay) -> F64 {
   today = days[index]
-  warming_hours = warmest_hour - coldest_hour
-  cooling_hours = 24 - warming_hours
   if hour < coldest_hour {
-    yesterday = days.get(index - 1) else today
+    yesterday = days[index - 1]
     ease(yesterday.high_f, today.low_f, hour + 24 - warmest_hour, cooling_hours)
-  } else if hour < warmest_hour {
+  } else if hour <= warmest_hour {
     ease(today.low_f, today.high_f, hour - coldest_hour, warming_hours)
   } else {
-    tomorrow = days.get(index + 1) else today
+    tomorrow = days[index + 1]
     ease(today.high_f, tomorrow.low_f, hour - warmest_hour, cooling_hours)
   }
 }

@@ -11,13 +11,13 @@ test "the air moves from each low at 05:00 to the high at 15:00, and on to the n
     (11, 22, 35.0),
     (12, 0, 32.83),
     (12, 5, 30.0),
-    (12, 22, 45.0),
+    (12, 15, 60.0),
   )
 
   air = forecast.air_at(january_at(day, hour))
   expect (air.temperature_f - expected).abs() < 0.01
   expect air.wind_mph == if day == 11 { 5.0 } else { 12.0 }
-  expect (forecast.first_hour(), forecast.last_hour()) == (january_at(11, 0), january_at(12, 23))
+  expect (forecast.first_hour(), forecast.last_hour()) == (january_at(11, 5), january_at(12, 15))
 }
 
 test "a day that's missing, repeated or out of order is refused" {
@@ -33,12 +33,6 @@ test "impossible weather is refused" {
 }
 
 expect parse(header) fails ForecastError.empty
-
-test "the first and last days stand in for their missing neighbors" {
-  forecast = parse("{header}2027-01-11,20,40,5\n2027-01-12,30,60,5\n")
-  expect samples.is_near(forecast.air_at(january_at(11, 0)).temperature_f, 25.66, 0.01)
-  expect samples.is_near(forecast.air_at(january_at(12, 23)).temperature_f, 41.66, 0.01)
-}
 
 type Reading = Int where 0 <= it <= 100
 type Place = Int where 0 <= it <= 4
