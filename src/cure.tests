@@ -280,3 +280,20 @@ test "forms don't come off on an evening whose night wasn't forecast" {
   expect deck_cured(rows + cold_front, 965.0, morning).hour == january_at(12, 22)
   expect deck_cured(rows, 965.0, morning) fails Refusal.still_in_forms
 }
+
+// Friday at 15:00 is the crew's last hour of the week.
+test "a wall that has just the lab's strength on Friday isn't left on rent until Monday" {
+  inert = Mix { ..standard_mix(), cement_lb_per_yard: 0.0 }
+  treatment = Treatment { ..untreated(), mix: PricedMix { name: "inert", properties: Flat(inert) } }
+  pour = Pour { ..wall(), thickness_in: each(6, 8, 10, 12), placed_f: 73.0, required_psi: 2200.0 }
+  forms = panels()
+  crew = Crew { days: [:mon, :tue, :wed, :thu, :fri], strips_from: 7, strips_until: 15 }
+  site = Site { forecast: steady(73.0), crew }
+  expect release(site, Setup { pour, forms, treatment }, january_at(5, 15)).hour
+    == january_at(8, 15)
+}
+
+test "concrete at 32 F in air at 32 F doesn't freeze" {
+  pour = Pour { ..wall(), thickness_in: each(6, 8, 10, 12), placed_f: 32.0, required_psi: 500.0 }
+  expect cured(32.0, pour, untreated()).section.coldest_f() >= 32.0
+}
