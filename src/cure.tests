@@ -297,3 +297,62 @@ test "concrete at 32 F in air at 32 F doesn't freeze" {
   pour = Pour { ..wall(), thickness_in: each(6, 8, 10, 12), placed_f: 32.0, required_psi: 500.0 }
   expect cured(32.0, pour, untreated()).section.coldest_f() >= 32.0
 }
+
+type LabDegrees = Int where 40 <= it <= 140  // A lab and a fresh pour can both be this warm.
+type Count = Int where 1 <= it <= 40
+type Chill = Int where 0 <= it <= 60
+
+// One straight piece of a lab curve. An eighth of a day is a whole number of hours.
+data Stretch { eighths_of_a_day: Count, psi_per_hour: Count }
+
+// The lab's results, and the strength at each hour of age, worked out in whole numbers.
+fn lab_record(set_hours: Int, stretches: [Stretch]) -> (List<mix.LabResult>, List<Int>) {
+  var results = List<mix.LabResult>(), hourly = List.filled(set_hours + 1, 0), psi = 0
+  for stretch in stretches {
+    for _ in 0..stretch.eighths_of_a_day * 3 {
+      psi += stretch.psi_per_hour
+      hourly.push(psi)
+    }
+
+    results.push(mix.LabResult { days: F64(hourly.size - 1) / 24.0, psi: F64(psi) })
+  }
+
+  (results, hourly)
+}
+
+// The right answer sits exactly on the limit, so the least rounding error makes it an hour late.
+test "concrete that's kept at the lab's temperature is released at just the lab's age" (
+  stretches: [Stretch; 2],
+  pick: u8,
+  lab: LabDegrees,
+  thickness_in: job.Thickness,
+  shape: job.Shape,
+  has_blanket: Bool,
+  heated_against: Chill?,
+) {
+  (strength, hourly) = lab_record(6, stretches)
+  age = 7 + Int(pick) % (hourly.size - 7)
+  lab_f = F64(lab)
+  inert = Mix { strength, lab_f, set_hours: 6.0, cement_lb_per_yard: 0.0 }
+  heater = Heater { ..burner(), thermostat_f: lab_f, max_rise_f: 200.0 }
+  treatment = Treatment {
+    mix: PricedMix { name: "inert", properties: Flat(inert) },
+    blanket: if has_blanket { quilt() } else { none },
+    heater: heated_against.map(_ => heater),
+  }
+
+  chill = F64(heated_against else 0)
+  forecast = Forecast(List.filled_by(12, day => weather.DailyWeather {
+    date: samples.january(4 + day),
+    low_f: lab_f - chill * 2.5,
+    high_f: lab_f - chill,
+    wind_mph: F64(day),
+  }))
+
+  pour = Pour { ..wall(), shape, thickness_in, placed_f: lab_f, required_psi: F64(hourly[age]) }
+  forms = panels()
+  released =
+    release(Site { forecast, crew: Crew {} }, Setup { pour, forms, treatment }, january_at(4, 8))
+  expect released.age() == age
+  expect (released.section.coldest_f(), released.section.warmest_f()) == (lab_f, lab_f)
+}
