@@ -67,8 +67,9 @@ pub fn Mix.psi_at(self, lab_hours: F64) -> F64 {
   for tested in @strength {
     hours = tested.days * 24.0
     if lab_hours < hours {
-      share = (lab_hours - earlier_hours) / (hours - earlier_hours)
-      return earlier_psi + (tested.psi - earlier_psi) * share
+      // Dividing last keeps a whole number of psi exact, where it may be just what's required.
+      gain = (tested.psi - earlier_psi) * (lab_hours - earlier_hours) / (hours - earlier_hours)
+      return earlier_psi + gain
     }
 
     earlier_hours = hours

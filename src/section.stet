@@ -77,26 +77,35 @@ fn Section.hydrate(edit self, mix: Mix, hours: F64) {
   }
 }
 
-// Takes one backward Euler step, which is stable however thin the layers are. Its equations are
-// tridiagonal, so they're solved by the Thomas algorithm: a sweep from the front writes each new
-// temperature as `offset + weight * next`, and a sweep from the back fills them in.
+// Takes one backward Euler step, which is stable however thin the layers are. It solves for the
+// change in each temperature, so that rounding can't move a pour that's at rest across a limit. The
+// equations are tridiagonal, so they're solved by the Thomas algorithm: a sweep from the front
+// writes each change as `offset + weight * next`, and a sweep from the back fills them in.
 fn Section.conduct(edit self, front: Exposure, back: Exposure, hours: F64) {
   var offsets = [0.0; layer_count], weights = [0.0; layer_count]
-  var offset = front.air_f, weight = 0.0, link_before = front.conductance
+  var offset = 0.0, weight = 0.0, link_before = front.conductance
+  var inflow = front.conductance * (front.air_f - @temperatures[0])
   for layer in 0..layer_count {
-    link_after = if layer == layer_count - 1 { back.conductance } else { @links[layer] }
+    (link_after, after_f) = if layer == layer_count - 1 {
+      (back.conductance, back.air_f)
+    } else {
+      (@links[layer], @temperatures[layer + 1])
+    }
+
+    outflow = link_after * (@temperatures[layer] - after_f)
     storage = heat_capacity * @widths_ft[layer] / hours
     pivot = storage + link_before * (1.0 - weight) + link_after
-    offset = (storage * @temperatures[layer] + link_before * offset) / pivot
+    offset = (inflow - outflow + link_before * offset) / pivot
     weight = link_after / pivot
     offsets[layer] = offset
     weights[layer] = weight
     link_before = link_after
+    inflow = outflow
   }
 
-  var next = back.air_f
+  var next = 0.0
   for layer in reverse 0..layer_count {
     next = offsets[layer] + weights[layer] * next
-    @temperatures[layer] = next
+    @temperatures[layer] += next
   }
 }
