@@ -5,7 +5,10 @@ SPEC.md is a brief, so each of these is a decision that the owner may want to ch
 
 1. **When does the temperature gap count?** It's judged at the hour of release, with the forms and
    blankets still on. A gap that's too wide earlier in the cure, or in the day after the bare
-   concrete meets the air, gets a warning and doesn't change the plan.
+   concrete meets the air, gets a warning and doesn't change the plan. So the cheapest plan may
+   strip a thick wall before its gap has opened, or take blankets off into deep cold. Later days
+   aren't watched: a 36-inch wall that's warned of 45 F can reach 67 F a few hours afterward. The
+   alternative is to keep the forms on until the bare concrete would stay within the limit.
 2. **Is rent paid while forms wait between pours?** Yes. A set stays on rent from its first pour to
    its last release. A set that goes back to the yard in between can be entered as two sets.
 3. **What's a whole day?** A calendar day, or any part of one, and not a period of 24 hours.
@@ -13,6 +16,16 @@ SPEC.md is a brief, so each of these is a decision that the owner may want to ch
    treatment is ruled out if any layer falls below 32 F before it has 500 psi, as in ACI 306.
 5. **May a pour wait for better weather, or change places with another?** No. Each set takes its
    pours in the order listed, as early as it can. To hold a pour back, move its `earliest` date.
+6. **Should a short forecast be allowed to raise the cost?** Today it can. A treatment that would
+   finish after the forecast is ruled out, so one wall costs $794.44 with 5 days of weather and
+   $450.00 with 20. The report marks such a treatment with "x" or "stuck", but `--csv` doesn't. The
+   alternative is a warning, or a refusal, whenever the forecast's end rules out a treatment.
+7. **How large is a real job?** The search is exact, and takes minutes for 100 pours on one set with
+   27 treatments each (README.md has times). The alternative is to ignore schedules that fall far
+   behind, and give up the promise that no plan is cheaper.
+8. **Are the CSV sheets opened straight in Excel?** They're plain UTF-8 with names as entered, which
+   suits an import. Excel may garble an accented name, or take a pour named `1-2` for a date. The
+   alternative is a byte-order mark and a `'` before such names, which other programs would see.
 
 ## Rules that must always hold
 1. Forms never come off until the weakest layer has the required strength.
@@ -21,7 +34,7 @@ SPEC.md is a brief, so each of these is a decision that the owner may want to ch
 4. Rent is charged in whole days: every day that a set is held, and no day twice.
 5. Costs total to the cent.
 6. No plan lets fresh concrete freeze in its forms, or relies on weather that wasn't forecast.
-7. No other choice of mixes, blankets and heaters is cheaper than the plan.
+7. No other choice of mixes, blankets and heaters that finishes within the forecast is cheaper.
 8. Every pour is in the plan exactly once, on its own set of forms and in the order listed.
 
 ## Other rules

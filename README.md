@@ -113,8 +113,9 @@ Proved, for every plan:
 - Blankets and heaters cost their prices for whole units and the pour's calendar days, plus the
   recorded hours of fuel. A mix's extra cost is its price for the volume, to the nearest cent.
 - Each total is the sum of its four costs, and the job's total is that of its pours, to the cent.
-- No other choice of mixes, blankets and heaters is cheaper, with each pour placed and released as
-  above. If the command says that no treatment works, then no choice gets through all the pours.
+- No other choice of mixes, blankets and heaters that finishes within the forecast is cheaper, with
+  each pour placed and released as above. A longer forecast may allow a cheaper plan. If the command
+  says that no treatment works, then no choice gets through all the pours within the forecast.
 - No hour outside the forecast is used.
 
 The proofs take these as they're written, so they're only tested:
@@ -128,6 +129,7 @@ The proofs take these as they're written, so they're only tested:
 
 The proofs start at the job as it was read, and stop at the plan. These are only tested too:
 - Reading the files, and the defaults.
+- That a good job isn't turned away as bad input, or as too large to count in cents.
 - The "Job" column, and which of two equally cheap plans is chosen. Both are compared with trying
   every combination, on small jobs with generated prices and weather.
 - The other rows of options, which pour is blamed when there's no plan, the warnings, and printing.
@@ -137,4 +139,6 @@ Ranges in the input, and amounts too large to count in cents, are checked at run
 amount refuses the job, even if it's for an option that wouldn't have been chosen.
 
 On four cores, with two sets of forms and eight treatments for each pour, 40 pours take about 2
-seconds and 200 about 25.
+seconds and 200 about 25. The time grows with the pours on a set, their treatments and the days of
+weather. With one set and 27 treatments, 50 pours take about 15 seconds with 200 days of weather and
+a minute with two years, and 100 pours take over two minutes.
