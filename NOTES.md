@@ -9,23 +9,10 @@ SPEC.md is a brief, so each of these is a decision that the owner may want to ch
    strip a thick wall before its gap has opened, or take blankets off into deep cold. Later days
    aren't watched: a 36-inch wall that's warned of 45 F can reach 67 F a few hours afterward. The
    alternative is to keep the forms on until the bare concrete would stay within the limit.
-2. **Is rent paid while forms wait between pours?** Yes. A set stays on rent from its first pour to
-   its last release. A set that goes back to the yard in between can be entered as two sets.
-3. **What's a whole day?** A calendar day, or any part of one, and not a period of 24 hours.
-4. **May fresh concrete freeze?** SPEC.md doesn't say, but the cheapest plan would often let it. A
-   treatment is ruled out if any layer falls below 32 F before it has 500 psi, as in ACI 306.
-5. **May a pour wait for better weather, or change places with another?** No. Each set takes its
-   pours in the order listed, as early as it can. To hold a pour back, move its `earliest` date.
 6. **Should a short forecast be allowed to raise the cost?** Today it can. A treatment that would
    finish after the forecast is ruled out, so one wall costs $794.44 with 5 days of weather and
    $450.00 with 20. The report marks such a treatment with "x" or "stuck", but `--csv` doesn't. The
    alternative is a warning, or a refusal, whenever the forecast's end rules out a treatment.
-7. **How large is a real job?** The search is exact, and takes minutes for 100 pours on one set with
-   27 treatments each (README.md has times). The alternative is to ignore schedules that fall far
-   behind, and give up the promise that no plan is cheaper.
-8. **Are the CSV sheets opened straight in Excel?** They're plain UTF-8 with names as entered, which
-   suits an import. Excel may garble an accented name, or take a pour named `1-2` for a date. The
-   alternative is a byte-order mark and a `'` before such names, which other programs would see.
 
 ## Rules that must always hold
 1. Forms never come off until the weakest layer has the required strength.
@@ -45,7 +32,14 @@ SPEC.md is a brief, so each of these is a decision that the owner may want to ch
   temperature, if that's higher), where the maturity method overstates it.
 - The air is coldest at 05:00 and warmest at 15:00, and follows a cosine between them. Every day has
   24 hours, whatever the clocks do.
+- A treatment is ruled out if any layer falls below 32 F in its forms before it has 500 psi, as in
+  ACI 306.
+- A pour never waits for better weather, or changes places with another. To hold one back, move its
+  `earliest` date.
 - Concrete is placed only on working days. `move_hours` are hours on the clock, worked or not.
+- A whole day is a calendar day, or any part of one, and not a period of 24 hours.
+- Idle forms pay rent: a set is held from its first pour to its last release. One that goes back to
+  the yard in between can be entered as two sets.
 - A day of rent that two pours share goes to the earlier, and idle days go to the later. A set with
   no pours costs nothing.
 - Blankets and heaters stay from placing to release, and are rented for each calendar day of that.
@@ -60,3 +54,6 @@ SPEC.md is a brief, so each of these is a decision that the owner may want to ch
   concrete under 500 psi in the day after release, and of a forecast too short to check that day.
   With `--csv` they go to standard error.
 - If any pour can't be done, no plan is printed. An unknown field in the job is an error.
+- The search is exact, however long it takes. A real job has about 40 pours with eight treatments
+  each.
+- The sheets are plain UTF-8, with no byte-order mark, and don't mark a name like `1-2` as text.

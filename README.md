@@ -44,6 +44,9 @@ WARNINGS
 Abutment: if left bare, the gap reaches 50.7 F on Wed 2027-01-20 06:00
 ```
 
+Import the sheets as UTF-8, with the columns of names as text. A spreadsheet that opens them
+directly may garble an accented name, or take a pour named `1-2` for a date.
+
 It exits with 0 for a plan, 1 if some pour can't be done (and says why for each treatment), 2 for
 bad input, and 3 if the output couldn't be written.
 
