@@ -1,5 +1,5 @@
 // These tests run the real main on a simulated machine.
-import server/scenarios { CommandResult, run_command, write_file }
+import server/scenarios { CommandResult, read_file, run_command, write_file }
 import ./samples { example_job, january }
 
 // This job's mixes give off no heat, and its weather is the lab's 73 F. So its release dates can be
@@ -8,6 +8,9 @@ const lab_job: Str = embed "../test/lab.json"
 const lab_report: Str = embed "../test/lab.out"
 
 const example_weather: Str = embed "../examples/weather.csv"
+
+// Each case has a job in NAME.json, its weather in NAME.csv, and what's printed in NAME.out.
+const golden = embed "../test/golden/"
 
 fn lab_weather(first_day: Int, last_day: Int) -> Text {
   rows = january(first_day).through(january(last_day)).map(date => "{date},73,73,0\n")
@@ -113,4 +116,15 @@ test "warnings end the report, or go to standard error beside a spreadsheet" wit
     expect run_command("job weather").stdout.ends_with("\nWARNINGS\n{warning}")
     expect run_command("job weather --csv costs").stderr == "formwork: warning: {warning}"
   })
+}
+
+fn expect_golden_report(name: Str) {
+  scenarios.run(main, autostart: false, files: golden, () => {
+    stdout = read_file("{name}.out") else panic("each case has its output")
+    expect run_command("{name}.json {name}.csv") == CommandResult { stdout }
+  })
+}
+
+test "a cold front two days after release brings a warning of the gap, or of frost" with scenarios {
+  expect_golden_report(each("pier", "curb"))
 }
