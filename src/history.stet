@@ -1,6 +1,7 @@
 // Replays a booked pour hour by hour. The search keeps only where each cure ends.
 import ./calendar { Hour }
 import ./job { FormSet }
+import ./mix { Mix }
 import ./rotation { Booking }
 import ./section { Exposure, Section }
 import ./weather { Air, Forecast }
@@ -34,13 +35,42 @@ pub fn in_forms(forecast: Forecast, forms: FormSet, booking: Booking) -> List<Sn
   snapshots
 }
 
+// Only claims call this.
+fn after_a_bare_hour(section: Section, mix: Mix, air: Air) -> Section {
+  face = Exposure(air.temperature_f, air.wind_mph, 0.0)
+  var later = copy section
+  later.advance_hour(mix, face, face)
+  later
+}
+
+// What this pour has become by `hour`, if it has stood bare in the weather since its release.
+pub spec fn bare_state_at(forecast: Forecast, booking: Booking, hour: Int) -> Section {
+  decreases hour - booking.release.hour
+
+  if not (forecast.first_hour() <= booking.release.hour < hour <= forecast.last_hour()) {
+    return booking.release.section
+  }
+
+  earlier = bare_state_at(forecast, booking, hour - 1)
+  after_a_bare_hour(earlier, booking.treatment.properties(), forecast.air_at(hour - 1))
+}
+
 // The hours after release with both faces open to the air, as far as the forecast goes.
 pub fn left_bare(forecast: Forecast, booking: Booking, hours: Size) -> List<Snapshot> {
   require forecast.first_hour() <= booking.release.hour
 
+  claim result.size == max(0, min(hours, forecast.last_hour() - booking.release.hour))
+  claim every index, snapshot in result {
+    snapshot.hour == booking.release.hour + 1 + index
+      and identical(snapshot.section, bare_state_at(forecast, booking, snapshot.hour))
+  }
+
   released = booking.release.hour
   var section = booking.release.section, snapshots = List<Snapshot>()
   for start in released..min(released + hours, forecast.last_hour()) {
+    invariant snapshots.size == start - released
+    invariant identical(section, bare_state_at(forecast, booking, start))
+
     air = forecast.air_at(start)
     bare = Exposure(air.temperature_f, air.wind_mph, 0.0)
     section.advance_hour(booking.treatment.properties(), bare, bare)

@@ -36,7 +36,22 @@ fn reading(degrees: F64, hour: Hour) -> Text {
   "{degrees.to_fixed(1)} F on {calendar.describe(hour)}"
 }
 
+spec fn is_safe_bare(forecast: Forecast, booking: Booking, hour: Int) -> Bool {
+  section = history.bare_state_at(forecast, booking, hour)
+  hour <= forecast.last_hour()
+    and cure.every_gap_is_acceptable(section, booking.pour)
+    and not cure.freezes_while_fresh(section, booking.treatment.properties())
+}
+
 pub fn for_booking(forecast: Forecast, forms: FormSet, booking: Booking) -> List<Warning> {
+  // A pour with no warning can stand bare for a whole week. The hours are written out again, so
+  // that a slip in the constant can't change this too.
+  claim if result.is_empty() {
+    every elapsed in 1..=168 {
+      is_safe_bare(forecast, booking, booking.release.hour + elapsed)
+    }
+  }
+
   var warnings = List<Warning>()
   in_forms = history.in_forms(forecast, forms, booking)
   if in_forms.max_by(snapshot => snapshot.section.warmest_f()) is some(peak)

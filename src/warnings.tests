@@ -1,6 +1,9 @@
 import ./job { Treatment }
+import ./mix { LabResult }
 import ./rotation { Rotation }
 import ./samples { burner, january, january_at, panels, quilt, steady, untreated, wall }
+import ./section { Exposure }
+import ./weather { DailyWeather }
 
 fn warnings_at(air_f: F64, pour: Pour, treatment: Treatment = untreated()) -> List<Warning> {
   site = cure.Site { forecast: steady(air_f), crew: calendar.Crew {} }
@@ -62,6 +65,62 @@ test "the 24 hours after release are watched, and no more" {
   rotation.book(site, pour, untreated())
   expect rotation.bookings[0].release.hour == january_at(30, strips_from)
   expect for_booking(site.forecast, panels(), rotation.bookings[0]) == expected
+}
+
+// Steps a released pour through the next seven days, and says what it should be warned of.
+fn warnings_by_watching(forecast: Forecast, booking: Booking) -> List<Warning> {
+  mix = booking.treatment.properties()
+  var bare = booking.release.section, widest_f: F64 = booking.pour.max_gap_f
+  var gap = List<Warning>(), frost = List<Warning>()
+  for hour in booking.release.hour + 1..=booking.release.hour + 7 * 24 {
+    if hour > forecast.last_hour() { return gap + frost + [:forecast_ends] }
+    air = forecast.air_at(hour - 1)
+    face = Exposure(air.temperature_f, air.wind_mph, 0.0)
+    bare.advance_hour(mix, face, face)
+    ordered = bare.temperatures.sorted()
+    if ordered[12] - ordered[0] > widest_f {
+      widest_f = ordered[12] - ordered[0]
+      gap = [:gap_when_bare(widest_f, hour)]
+    }
+
+    for layer, age in bare.lab_hours {
+      if frost.is_empty() and bare.temperatures[layer] < 32.0 and mix.psi_at(age) < 500.0 {
+        frost = [:frost_when_bare(hour)]
+      }
+    }
+  }
+
+  gap + frost
+}
+
+type Days = Int where 2 <= it <= 12
+type Cold = Int where 0 <= it <= 40
+type WholeInches = Int where 4 <= it <= 48
+
+test "whenever a cold front comes, the warnings tell of the whole week after release" (
+  front_f: Cold,
+  days_before_front: Days,
+  days_forecast: Days,
+  inches: WholeInches,
+  is_slow: Bool,
+) {
+  forecast = Forecast(List.filled_by(days_forecast, day => {
+    low_f = if day < days_before_front { 55.0 } else { F64(front_f) }
+    DailyWeather { date: january(4 + day), low_f, high_f: low_f + 12.0, wind_mph: 15.0 }
+  }))
+
+  // The slow mix is still under 500 psi when the week ends.
+  var treatment = untreated()
+  if is_slow {
+    treatment.mix.properties.value.strength = [LabResult { days: 1.0, psi: 400.0 }]
+  }
+
+  site = cure.Site { forecast, crew: calendar.Crew {} }
+  pour = Pour { ..wall(), thickness_in: job.Inches(inches), required_psi: 100.0 }
+  var rotation = Rotation(site, panels())
+  rotation.book(site, pour, treatment)
+  booking = rotation.bookings[0]
+  expect for_booking(forecast, panels(), booking) == warnings_by_watching(forecast, booking)
 }
 
 test "each warning says what happened, and when" {
