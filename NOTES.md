@@ -3,12 +3,6 @@
 ## Open questions
 SPEC.md is a brief, so each of these is a decision that the owner may want to change.
 
-1. **When does the temperature gap count?** It's judged at the hour of release, with the forms and
-   blankets still on. A gap that's too wide earlier in the cure, or in the day after the bare
-   concrete meets the air, gets a warning and doesn't change the plan. So the cheapest plan may
-   strip a thick wall before its gap has opened, or take blankets off into deep cold. Later days
-   aren't watched: a 36-inch wall that's warned of 45 F can reach 67 F a few hours afterward. The
-   alternative is to keep the forms on until the bare concrete would stay within the limit.
 6. **Should a short forecast be allowed to raise the cost?** Today it can. A treatment that would
    finish after the forecast is ruled out, so one wall costs $794.44 with 5 days of weather and
    $450.00 with 20. The report marks such a treatment with "x" or "stuck", but `--csv` doesn't. The
@@ -23,10 +17,15 @@ SPEC.md is a brief, so each of these is a decision that the owner may want to ch
 6. No plan lets fresh concrete freeze in its forms, or relies on weather that wasn't forecast.
 7. No other choice of mixes, blankets and heaters that finishes within the forecast is cheaper.
 8. Every pour is in the plan exactly once, on its own set of forms and in the order listed.
+9. Warnings never change the plan.
+10. If a pour has no warning, then left bare it stays within its gap, and doesn't freeze with under
+    500 psi, for a whole week after release.
 
 ## Other rules
 - The gap is the warmest layer less the coldest, so it also counts a surface that's warmer than the
   core. Strength, the gap and frost are judged on the hour.
+- The gap that allows release is judged at that hour, with the forms and blankets still on. So the
+  cheapest plan may strip a thick wall before its gap has opened, and only warn of it.
 - Strength follows straight lines from the set through the lab's results, and never passes the last.
 - Concrete gains no strength below 32 F, and gains it no faster above 110 F (or the lab's
   temperature, if that's higher), where the maturity method overstates it.
@@ -50,9 +49,9 @@ SPEC.md is a brief, so each of these is a decision that the owner may want to ch
 - A mix's extra cost is rounded to the nearest cent for each pour, with half a cent going up.
 - Between plans of equal cost, each pour in turn takes the earlier release, then the first mix
   listed, then no blanket or the first listed, and then likewise for heaters.
-- Warnings never change the plan. Besides a wide gap, they tell of concrete above 160 F, of frost on
-  concrete under 500 psi in the day after release, and of a forecast too short to check that day.
-  With `--csv` they go to standard error.
+- A pour's warnings tell, in this order, of concrete above 160 F in its forms, of too wide a gap in
+  them, of too wide a gap or frost in the week after release, and of a forecast too short to check
+  that week. With `--csv` they go to standard error.
 - If any pour can't be done, no plan is printed. An unknown field in the job is an error.
 - The search is exact, however long it takes. A real job has about 40 pours with eight treatments
   each.

@@ -50,12 +50,22 @@ directly may garble an accented name, or take a pour named `1-2` for a date.
 It exits with 0 for a plan, 1 if some pour can't be done (and says why for each treatment), 2 for
 bad input, and 3 if the output couldn't be written.
 
+## Warnings
+
+Warnings end the report, or go to standard error with `--csv`. They never change the plan.
+
+A pour is warned of if it passes 160 F or its gap while in its forms. It's then watched, bare, for
+the 168 hours after release, and the warnings give its widest gap, if that's over the limit, and its
+first frost with under 500 psi. **Later days aren't watched.** If the forecast ends within those
+hours, the rest can't be checked, and the pour's last warning says so.
+
 ## What to enter
 
 **The weather** is a CSV file with `date`, `low_f`, `high_f` and `wind_mph`, and a row for every
 day from the first pour to the last release. It covers the hours from the first day's low, at 05:00,
-to the last day's high, at 15:00, so an earlier pour or a later release needs one more row. Past the
-real forecast, enter seasonal averages.
+to the last day's high, at 15:00, so an earlier pour or a later release needs one more row. Enter a
+week of weather past the last release too, so that the bare concrete can be watched. Past the real
+forecast, enter seasonal averages.
 
 **The job** is a JSON file like [examples/job.json](examples/job.json). Prices are dollars and
 cents, and temperatures are Fahrenheit. A field with a default may be left out, and so may
@@ -120,6 +130,8 @@ Proved, for every plan:
   each pour placed and released as above. A longer forecast may allow a cheaper plan. If the command
   says that no treatment works, then no choice gets through all the pours within the forecast.
 - No hour outside the forecast is used.
+- If a pour has no warning, the forecast has all 168 hours after its release. Left bare, at each of
+  them it's within its gap, and has no layer below 32 F with under 500 psi.
 
 The proofs take these as they're written, so they're only tested:
 - The model's step of one hour: what each face is exposed to, and the heat and age that result.
@@ -130,12 +142,14 @@ The proofs take these as they're written, so they're only tested:
   wasn't entered.
 - Which days and hours the crew works.
 
-The proofs start at the job as it was read, and stop at the plan. These are only tested too:
+The proofs start at the job as it was read, and stop at the plan and its warnings. These are only
+tested too:
 - Reading the files, and the defaults.
 - That a good job isn't turned away as bad input, or as too large to count in cents.
 - The "Job" column, and which of two equally cheap plans is chosen. Both are compared with trying
   every combination, on small jobs with generated prices and weather.
-- The other rows of options, which pour is blamed when there's no plan, the warnings, and printing.
+- That each of a pour's warnings is deserved, and has the right figure and hour.
+- The other rows of options, which pour is blamed when there's no plan, and printing.
 - That the search finishes. It checks at run time that its passes agree, and stops if they don't.
 
 Ranges in the input, and amounts too large to count in cents, are checked at run time. Such an

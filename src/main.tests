@@ -128,3 +128,7 @@ fn expect_golden_report(name: Str) {
 test "a cold front two days after release brings a warning of the gap, or of frost" with scenarios {
   expect_golden_report(each("pier", "curb"))
 }
+
+test "a forecast that ends 168 hours after release is enough, and 167 isn't" with scenarios {
+  expect_golden_report("week")
+}

@@ -9,7 +9,7 @@ import ./weather { Forecast }
 // ACI 301's limit, above which concrete may swell and crack years later.
 const max_temperature_f = 160.0
 
-const hours_watched_after_release = 24
+const hours_watched_after_release = 7 * 24
 
 pub type Warning =
   | overheats(temperature_f: F64, hour: Hour)
@@ -27,7 +27,7 @@ pub Warning is Shown {
       :gap_when_bare(gap_f, hour) => "if left bare, the gap reaches {reading(gap_f, hour)}"
       :frost_when_bare(hour) =>
         "if left bare, it freezes with under 500 psi on {calendar.describe(hour)}"
-      :forecast_ends => "the forecast ends too soon to check the day after release"
+      :forecast_ends => "the forecast ends too soon to check the week after release"
     }
   }
 }
@@ -64,6 +64,7 @@ pub fn for_booking(forecast: Forecast, forms: FormSet, booking: Booking) -> List
   }
 
   bare = history.left_bare(forecast, booking, hours_watched_after_release)
+  prove every elapsed in 1..=bare.size { bare[elapsed - 1].hour == booking.release.hour + elapsed }
   if worst_gap(bare, booking.pour) is some((gap_f, hour)) {
     warnings.push(:gap_when_bare(gap_f, hour))
   }
@@ -79,7 +80,7 @@ pub fn for_booking(forecast: Forecast, forms: FormSet, booking: Booking) -> List
 
 // The widest gap and its hour, if it's over the pour's limit.
 fn worst_gap(snapshots: [Snapshot], pour: Pour) -> (F64, Hour)? {
+  if snapshots.all(snapshot => cure.is_gap_acceptable(snapshot.section, pour)) { return none }
   widest = try snapshots.max_by(snapshot => snapshot.section.gap_f())
-  if cure.is_gap_acceptable(widest.section, pour) { return none }
   (widest.section.gap_f(), widest.hour)
 }

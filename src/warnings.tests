@@ -56,14 +56,14 @@ test "the heat is judged at the warmest layer's peak, against 160 F" {
 }
 
 // The forecast's last hour is 15:00 on the 31st.
-test "the 24 hours after release are watched, and no more" {
+test "the 168 hours after release are watched, and no more" {
   (strips_from, expected) = each((15, List<Warning>()), (16, [:forecast_ends]))
   crew = calendar.Crew { strips_from, strips_until: strips_from }
   site = cure.Site { forecast: steady(60.0), crew }
   var rotation = Rotation(site, panels())
-  pour = Pour { ..wall(), earliest: january(30), hour: 0, required_psi: 100.0 }
+  pour = Pour { ..wall(), earliest: january(24), hour: 0, required_psi: 100.0 }
   rotation.book(site, pour, untreated())
-  expect rotation.bookings[0].release.hour == january_at(30, strips_from)
+  expect rotation.bookings[0].release.hour == january_at(24, strips_from)
   expect for_booking(site.forecast, panels(), rotation.bookings[0]) == expected
 }
 
@@ -138,7 +138,7 @@ test "each warning says what happened, and when" {
       Warning.frost_when_bare(hour),
       "if left bare, it freezes with under 500 psi on Mon 2027-01-11 08:00",
     ),
-    (Warning.forecast_ends, "the forecast ends too soon to check the day after release"),
+    (Warning.forecast_ends, "the forecast ends too soon to check the week after release"),
   )
 
   expect "{warning}" == text
