@@ -118,9 +118,11 @@ test "warnings end the report, or go to standard error beside a spreadsheet" wit
   })
 }
 
+fn golden_text(name: Str) -> Text { read_file(name) else panic("there's no such golden file") }
+
 fn expect_golden_report(name: Str) {
   scenarios.run(main, autostart: false, files: golden, () => {
-    stdout = read_file("{name}.out") else panic("each case has its output")
+    stdout = golden_text("{name}.out")
     expect run_command("{name}.json {name}.csv") == CommandResult { stdout }
   })
 }
@@ -131,4 +133,20 @@ test "a cold front two days after release brings a warning of the gap, or of fro
 
 test "a forecast that ends 168 hours after release is enough, and 167 isn't" with scenarios {
   expect_golden_report("week")
+}
+
+test "a sheet whose cost a short forecast has raised comes with a warning" with scenarios {
+  unwatched =
+    "formwork: warning: Wall: the forecast ends too soon to check the week after release\n"
+  costly = "formwork: warning: panels: a longer forecast may allow a cheaper plan\n"
+  scenarios.run(main, autostart: false, files: golden, () => {
+    expect run_command("wall.json wall.csv --csv costs")
+      == CommandResult { stdout: golden_text("wall.out"), stderr: unwatched + costly }
+    expect run_command("wall.json wall.csv --csv hours").stderr == unwatched + costly
+
+    more_days = january(16).through(january(18)).map(date => "{date},35,50,10\n")
+    write_file("wall.csv", golden_text("wall.csv") + more_days.join(""))
+    longer = run_command("wall.json wall.csv --csv costs")
+    expect longer.stdout.ends_with(",300.00\n") and longer.stderr == unwatched
+  })
 }
