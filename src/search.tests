@@ -35,8 +35,10 @@ table Spell | low_f: F64 {
 }
 
 // Each spell lasts three days, starting on January 4.
-fn forecast_of(spells: [Spell]) -> Forecast {
-  Forecast(List.filled_by(spells.size * 3, day => {
+fn forecast_of(spells: [Spell]) -> Forecast { first_days_of(spells, spells.size * 3) }
+
+fn first_days_of(spells: [Spell], days: Size) -> Forecast {
+  Forecast(List.filled_by(days, day => {
     low_f = spells[day / 3].low_f
     DailyWeather { date: january(4 + day), low_f, high_f: low_f + 15.0, wind_mph: 10.0 }
   }))
@@ -201,6 +203,69 @@ test "at any prices, the report's choices and its Job column are what trying eve
   expect job_columns(report.text(planned)) == columns
   expect planned.sets[0].rotation.bookings == booked.bookings
   expect planned.sums == booked.sums()
+}
+
+// The job's plan for each length of forecast that has one, shortest first.
+fn plans_by_length(job: Job, spells: [Spell]) -> List<plan.Plan> {
+  var plans = List<plan.Plan>()
+  for days in 1..=spells.size * 3 {
+    plans.push(plan.Plan(job, first_days_of(spells, days)) catch NoPlan(_) { continue })
+  }
+
+  plans
+}
+
+fn warns_of_cost(planned: plan.Plan) -> Bool {
+  report.warning_lines(planned).has("panels: a longer forecast may allow a cheaper plan")
+}
+
+test "unless a plan warns of it, no longer forecast lowers its total" (
+  pours: [PricedPour; 3],
+  costs: [Cost; 7],
+  spells: [Spell; 6],
+  move_hours: Delay,
+  has_weekends: Bool,
+) {
+  set_time_limit(120s)
+  crew = if has_weekends { Crew { days: [:mon, :tue, :wed, :thu, :fri] } } else { Crew {} }
+  plans = plans_by_length(priced_job(pours, costs, move_hours * 4, crew), spells)
+  for index, shorter in plans {
+    expect warns_of_cost(shorter)
+      or plans[index..].all(longer => longer.sums.total >= shorter.sums.total)
+  }
+}
+
+// Tries every sequence of treatments for the pours that aren't booked yet.
+fn is_any_stopped_by_the_end(site: Site, job: Job, booked: Rotation) -> Bool {
+  pour = job.pours.get(booked.bookings.size) else return false
+  job.treatments_for(pour).any(treatment => {
+    var extended = copy booked
+    extended.book(site, pour, treatment) catch Refusal(refusal) {
+      return refusal is :after_forecast | :still_in_forms
+    }
+
+    is_any_stopped_by_the_end(site, job, extended)
+  })
+}
+
+test "a set is warned just when some choice runs out of forecast, and rent leaves room to save" (
+  pours: [PricedPour; 3],
+  costs: [Cost; 7],
+  spells: [Spell; 6],
+  move_hours: Delay,
+  has_weekends: Bool,
+) {
+  set_time_limit(120s)
+  crew = if has_weekends { Crew { days: [:mon, :tue, :wed, :thu, :fri] } } else { Crew {} }
+  drawn = priced_job(pours, costs, move_hours * 4, crew)
+  for planned in plans_by_length(drawn, spells) {
+    (site, forms) = (planned.site, drawn.forms[0])
+    first = calendar.date_of(planned.sets[0].rotation.bookings[0].placed)
+    rent = forms.rent_per_day * first.through(calendar.date_of(site.forecast.last_hour())).size
+    is_deserved =
+      rent < planned.sums.total and is_any_stopped_by_the_end(site, drawn, Rotation(site, forms))
+    expect warns_of_cost(planned) == is_deserved
+  }
 }
 
 test "a pour pays for speed if that gets the next one in ahead of a cold snap" {
