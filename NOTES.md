@@ -1,12 +1,7 @@
 # Notes
 
 ## Open questions
-SPEC.md is a brief, so each of these is a decision that the owner may want to change.
-
-6. **Should a short forecast be allowed to raise the cost?** Today it can. A treatment that would
-   finish after the forecast is ruled out, so one wall costs $794.44 with 5 days of weather and
-   $450.00 with 20. The report marks such a treatment with "x" or "stuck", but `--csv` doesn't. The
-   alternative is a warning, or a refusal, whenever the forecast's end rules out a treatment.
+None.
 
 ## Rules that must always hold
 1. Forms never come off until the weakest layer has the required strength.
@@ -20,6 +15,8 @@ SPEC.md is a brief, so each of these is a decision that the owner may want to ch
 9. Warnings never change the plan.
 10. If a pour has no warning, then left bare it stays within its gap, and doesn't freeze with under
     500 psi, for a whole week after release.
+11. If a plan has no warning about a longer forecast, adding days to the forecast's end never lowers
+    the job's total.
 
 ## Other rules
 - The gap is the warmest layer less the coldest, so it also counts a surface that's warmer than the
@@ -52,6 +49,8 @@ SPEC.md is a brief, so each of these is a decision that the owner may want to ch
 - A pour's warnings tell, in this order, of concrete above 160 F in its forms, of too wide a gap in
   them, of too wide a gap or frost in the week after release, and of a forecast too short to check
   that week. With `--csv` they go to standard error.
+- A short forecast may raise the cost, which brings a warning and not a refusal. A set's warning
+  comes once, right after those of its pours. A set with no pours never gets it.
 - If any pour can't be done, no plan is printed. An unknown field in the job is an error.
 - The search is exact, however long it takes. A real job has about 40 pours with eight treatments
   each.

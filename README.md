@@ -59,6 +59,15 @@ the 168 hours after release, and the warnings give its widest gap, if that's ove
 first frost with under 500 psi. **Later days aren't watched.** If the forecast ends within those
 hours, the rest can't be checked, and the pour's last warning says so.
 
+A slow, cheap treatment is ruled out if it can't finish within the forecast. So a set of forms gets
+the warning `a longer forecast may allow a cheaper plan` when both of these are true:
+- The forecast's end stops some choice of treatments for its pours, even one that the report doesn't
+  show. A choice that's stopped first by frost, or by too weak a mix, doesn't count.
+- The set's rent alone, from its first placing through the forecast's last day, is less than the
+  total of its pours in the plan.
+
+If no set has that warning, adding days to the forecast's end won't lower the job's total.
+
 ## What to enter
 
 **The weather** is a CSV file with `date`, `low_f`, `high_f` and `wind_mph`, and a row for every
@@ -148,6 +157,8 @@ tested too:
 - That a good job isn't turned away as bad input, or as too large to count in cents.
 - The "Job" column, and which of two equally cheap plans is chosen. Both are compared with trying
   every combination, on small jobs with generated prices and weather.
+- Which sets are warned that a longer forecast may be cheaper, which is compared in the same way,
+  and that without the warning, no longer forecast lowers the total.
 - That each of a pour's warnings is deserved, and has the right figure and hour.
 - The other rows of options, which pour is blamed when there's no plan, and printing.
 - That the search finishes. It checks at run time that its passes agree, and stops if they don't.

@@ -150,3 +150,25 @@ test "a sheet whose cost a short forecast has raised comes with a warning" with 
     expect longer.stdout.ends_with(",300.00\n") and longer.stderr == unwatched
   })
 }
+
+test "a set isn't warned if every choice finishes within the forecast" with scenarios {
+  expect_golden_report("one_mix")
+}
+
+test "a set is warned if rent to the end is under its total, but not if it's equal" with scenarios {
+  expect_golden_report("equal_rent")
+}
+
+test "a set is warned if a choice leaves no time to place a later pour" with scenarios {
+  expect_golden_report("stuck")
+}
+
+test "rent to the forecast's end that's too large to count doesn't refuse the job" with scenarios {
+  scenarios.run(main, autostart: false, files: golden, () => {
+    dear = golden_text("wall.json").replace(`day": 50`, `day": 40000000000000000`)
+    write_file("wall.json", dear)
+    ran = run_command("wall.json wall.csv --csv costs")
+    expect ran.exit_code == 0 and ran.stdout.ends_with(",80000000000000555.56\n")
+    expect not ran.stderr.contains("cheaper")
+  })
+}

@@ -34,6 +34,11 @@ pub fn warning_lines(plan: Plan) -> List<Text> {
         lines.push("{printf.replace_control_chars(booking.pour.name)}: {warning}")
       }
     }
+
+    if warnings.may_get_cheaper(plan.site.forecast, set) {
+      name = printf.replace_control_chars(set.rotation.forms.name)
+      lines.push("{name}: a longer forecast may allow a cheaper plan")
+    }
   }
 
   lines

@@ -22,8 +22,9 @@ pub type Outcome = works(Quote) | refused(Refusal)
 // What each treatment would have done for one pour, after the pours before it went as planned.
 pub data Comparison { options: List<(Treatment, Outcome)>, chosen: Size, least: Price }
 
-// There's a comparison for each of the rotation's bookings.
-pub data Solution { rotation: Rotation, comparisons: List<Comparison> }
+// There's a comparison for each of the rotation's bookings. `is_cut_short` is whether the
+// forecast's end stopped any choice of treatments, even one that's in no comparison.
+pub data Solution { rotation: Rotation, comparisons: List<Comparison>, is_cut_short: Bool }
 
 // No choice of treatments gets this pour out of its forms. The refusals are those for the earliest
 // that the forms could be free.
@@ -42,6 +43,8 @@ type Stage {
   // For each hour at which it may be released, the least that the later pours cost, if they can be
   // done.
   later_costs: Map<Hour, Price> = Map(),
+  // Some choice leaves the pour unplaced, or still in its forms, when the forecast ends.
+  is_cut_short: Bool = false,
 }
   // A saved trial is never for another hour or treatment.
   claim every placed, trials in @trials {
@@ -132,15 +135,21 @@ fn Stage.new(site: Site, job: Job, forms: FormSet, pour: Pour, freed_hours: [Hou
 }
 
 fn Stage.run_trials(edit self, freed: Hour?) {
-  claim identical(self, Stage { ..old self, trials: @trials })
+  claim identical(self, Stage { ..old self, trials: @trials, is_cut_short: @is_cut_short })
   claim @has_tried(freed)
   claim every hour: Hour {
     if may_end_at(old @trials, hour) { may_end_at(@trials, hour) }
   }
 
-  placed = rotation.placing_hour(@site, @forms, @pour, freed) catch _ { return }
+  placed = rotation.placing_hour(@site, @forms, @pour, freed) catch _ {
+    @is_cut_short = true
+    return
+  }
+
   if @trials.has(placed) { return }
-  @trials[placed] = parallel.map(@treatments, treatment => @trial(treatment, placed))
+  trials = parallel.map(@treatments, treatment => @trial(treatment, placed))
+  if trials.has(:refused(:still_in_forms)) { @is_cut_short = true }
+  @trials[placed] = trials
 }
 
 fn Stage.trial(self, treatment: Treatment, placed: Hour) -> Trial {
@@ -226,7 +235,8 @@ fn book_best(site: Site, job: Job, forms: FormSet, stages: [Stage]) -> Solution 
   claim if succeeds { is_candidate(result.rotation, site, job, forms) }
   claim if succeeds { is_cheapest(result.rotation, site, job, forms) }
 
-  var solution = Solution { rotation: Rotation(site, forms), comparisons: [] }
+  is_cut_short = stages.any(stage => stage.is_cut_short)
+  var solution = Solution { rotation: Rotation(site, forms), comparisons: [], is_cut_short }
   spec var least: Price = 0
   for index, stage in stages {
     invariant identical(solution.rotation.pours(), job.pours_on(forms)[..index])

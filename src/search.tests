@@ -268,6 +268,34 @@ test "a set is warned just when some choice runs out of forecast, and rent leave
   }
 }
 
+test "a choice that's stopped by frost, or by too weak a mix, brings no warning of cost" {
+  standard = untreated().mix
+  strength: mix.Curve = [mix.LabResult { days: 1.0, psi: 1000.0 }]
+  weak = job.PricedMix {
+    name: "weak",
+    properties: format.Flat(mix.Mix { ..standard.properties.value, strength }),
+  }
+
+  free_rent = job_of([Pour { ..wall(), thickness_in: 6 }], FormSet { ..panels(), rent_per_day: 0 })
+  planned = plan.Plan(Job { ..free_rent, mixes: [standard, weak] }, steady(0.0))
+  outcomes = planned.sets[0].comparisons[0].options.map(option => option.1)
+  expect outcomes.has(:refused(:freezes)) and outcomes.has(:refused(:weak_mix))
+  expect planned.sums.total > 0 and not warns_of_cost(planned)
+}
+
+// There's time to leave either wall untreated, but not both.
+test "a choice that the report doesn't show can bring the warning of cost" {
+  thin = Pour { ..wall(), thickness_in: 6 }
+  dear = job.PricedMix { ..untreated().mix, extra_per_yard: 100 }
+  two_walls = Job { ..job_of([thin, thin]), mixes: [dear] }
+  planned = plan.Plan(two_walls, forecast_of([:cool, :cool, :cool, :cool]))
+  expect planned.sets[0].comparisons.all(comparison => comparison.options.all(option => {
+    option.1 is :works(quote) and quote.with_later_pours is not none
+  }))
+
+  expect warns_of_cost(planned)
+}
+
 test "a pour pays for speed if that gets the next one in ahead of a cold snap" {
   site = Site { forecast: forecast_of([:cool, :mild, :bitter, :bitter]), crew: Crew {} }
   forms = FormSet { ..panels(), rent_per_day: 10 }

@@ -1,9 +1,11 @@
-// Finds harm that the release rules don't look at, so that a cheap plan doesn't hide it.
+// Finds what a plan would hide: harm that the release rules don't look at, and savings that may lie
+// past the forecast's end.
 import ./calendar { Hour }
 import ./cure
 import ./history { Snapshot }
 import ./job { FormSet, Pour }
 import ./rotation { Booking }
+import ./search { Solution }
 import ./weather { Forecast }
 
 // ACI 301's limit, above which concrete may swell and crack years later.
@@ -83,4 +85,14 @@ fn worst_gap(snapshots: [Snapshot], pour: Pour) -> (F64, Hour)? {
   if snapshots.all(snapshot => cure.is_gap_acceptable(snapshot.section, pour)) { return none }
   widest = try snapshots.max_by(snapshot => snapshot.section.gap_f())
   (widest.section.gap_f(), widest.hour)
+}
+
+// A choice that the forecast's end stopped would pay rent through the last day at least. So it can
+// only turn out cheaper if that rent is less than the plan's total for the set.
+pub fn may_get_cheaper(forecast: Forecast, set: Solution) -> Bool {
+  days = forecast.last_day - calendar.day_of(set.rotation.bookings[0].placed) + 1
+
+  // This may be too large for a Price, which mustn't refuse a job that will never pay it.
+  rent_cents = i128(set.rotation.forms.rent_per_day.units) * days
+  set.is_cut_short and rent_cents < set.rotation.sums().total.units
 }
