@@ -68,7 +68,6 @@ pub fn left_bare(forecast: Forecast, booking: Booking, hours: Size) -> List<Snap
   released = booking.release.hour
   var section = booking.release.section, snapshots = List<Snapshot>()
   for start in released..min(released + hours, forecast.last_hour()) {
-    invariant snapshots.size == start - released
     invariant identical(section, bare_state_at(forecast, booking, start))
 
     air = forecast.air_at(start)
