@@ -54,10 +54,10 @@ bad input, and 3 if the output couldn't be written.
 
 Warnings end the report, or go to standard error with `--csv`. They never change the plan.
 
-A pour is warned of if it passes 160 F or its gap while in its forms. It's then watched, bare, for
-the 168 hours after release, and the warnings give its widest gap, if that's over the limit, and its
-first frost with under 500 psi. **Later days aren't watched.** If the forecast ends within those
-hours, the rest can't be checked, and the pour's last warning says so.
+A pour gets a warning if it passes 160 F, or its limit on the gap, while in its forms. It's then
+watched, bare, for the 168 hours after release, and the warnings give its widest gap, if that's over
+the limit, and its first frost with under 500 psi. **Later days aren't watched.** If the forecast
+has fewer than those 168 hours, the pour's last warning says so.
 
 A slow, cheap treatment is ruled out if it can't finish within the forecast. So a set of forms gets
 the warning `a longer forecast may allow a cheaper plan` when both of these are true:
@@ -157,8 +157,8 @@ tested too:
 - That a good job isn't turned away as bad input, or as too large to count in cents.
 - The "Job" column, and which of two equally cheap plans is chosen. Both are compared with trying
   every combination, on small jobs with generated prices and weather.
-- Which sets are warned that a longer forecast may be cheaper, which is compared in the same way,
-  and that without the warning, no longer forecast lowers the total.
+- Which sets get the warning about a longer forecast, and that without it, more days never lower the
+  total. Such jobs are planned with every length of forecast up to 18 days, to check both.
 - That each of a pour's warnings is deserved, and has the right figure and hour.
 - The other rows of options, which pour is blamed when there's no plan, and printing.
 - That the search finishes. It checks at run time that its passes agree, and stops if they don't.
