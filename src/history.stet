@@ -1,9 +1,9 @@
 // Replays a booked pour hour by hour. The search keeps only where each cure ends.
 import ./calendar { Hour }
 import ./job { FormSet }
-import ./mix { Mix }
 import ./rotation { Booking }
-import ./section { Exposure, Section }
+import ./section { Section }
+import ./stripped { Stripped, no_cover }
 import ./weather { Air, Forecast }
 
 pub data Snapshot { hour: Hour, outside: Air, section: Section }
@@ -35,24 +35,10 @@ pub fn in_forms(forecast: Forecast, forms: FormSet, booking: Booking) -> List<Sn
   snapshots
 }
 
-// Only claims call this.
-fn after_a_bare_hour(section: Section, mix: Mix, air: Air) -> Section {
-  face = Exposure(air.temperature_f, air.wind_mph, 0.0)
-  var later = copy section
-  later.advance_hour(mix, face, face)
-  later
-}
-
 // What this pour has become by `hour`, if it has stood bare in the weather since its release.
 pub spec fn bare_state_at(forecast: Forecast, booking: Booking, hour: Int) -> Section {
-  decreases hour - booking.release.hour
-
-  if not (forecast.first_hour() <= booking.release.hour < hour <= forecast.last_hour()) {
-    return booking.release.section
-  }
-
-  earlier = bare_state_at(forecast, booking, hour - 1)
-  after_a_bare_hour(earlier, booking.treatment.properties(), forecast.air_at(hour - 1))
+  bare = Stripped { hour: booking.release.hour, section: booking.release.section }
+  bare.state_at(forecast, booking.treatment.properties(), 0.0, hour)
 }
 
 // The hours after release with both faces open to the air, as far as the forecast goes.
@@ -70,9 +56,7 @@ pub fn left_bare(forecast: Forecast, booking: Booking, hours: Size) -> List<Snap
   for start in released..min(released + hours, forecast.last_hour()) {
     invariant identical(section, bare_state_at(forecast, booking, start))
 
-    air = forecast.air_at(start)
-    bare = Exposure(air.temperature_f, air.wind_mph, 0.0)
-    section.advance_hour(booking.treatment.properties(), bare, bare)
+    stripped.advance(edit section, booking.treatment.properties(), forecast.air_at(start), no_cover)
     snapshots.push(Snapshot { hour: start + 1, outside: forecast.air_at(start + 1), section })
   }
 
