@@ -3,10 +3,13 @@ import ./calendar { Crew, Hour }
 import ./job { FormSet, Heater, Pour, Treatment, WholeHours }
 import ./mix { Mix }
 import ./section { Exposure, Section }
+import ./stripped { Stripped, no_cover }
 import ./weather { Forecast }
 
 // ACI 306 finds that concrete of this strength survives being frozen.
 const frost_proof_psi = 500.0
+
+pub const hours_watched_bare = 7 * 24
 
 pub data Site { forecast: Forecast, crew: Crew }
 
@@ -17,12 +20,23 @@ pub data Setup { pour: read Pour, forms: read FormSet, treatment: read Treatment
 // heater burned, in hours at full fire.
 pub data Release { hour: Hour, section: Section, fuel_hours: WholeHours }
 
-pub table Refusal | reason: Str {
-  weak_mix        | "the lab curve never reaches the required strength"
-  freezes         | "freezes before it has 500 psi"
-  before_forecast | "would be placed before the forecast begins, at 05:00 on its first day"
-  after_forecast  | "can't be placed before the forecast ends"
-  still_in_forms  | "is still in its forms when the forecast ends"
+pub type Refusal =
+  | weak_mix
+  | freezes
+  | passes_gap
+  | before_forecast
+  | after_forecast
+  | still_in_forms
+  | no_safe_week(in_forms_until: Hour)
+
+pub table Refusal.reason(self) -> Str {
+  :weak_mix        => "the lab curve never reaches the required strength"
+  :freezes         => "freezes before it has 500 psi"
+  :passes_gap      => "passes its gap while covered"
+  :before_forecast => "would be placed before the forecast begins, at 05:00 on its first day"
+  :after_forecast  => "can't be placed before the forecast ends"
+  :still_in_forms  => "is still in its forms when the forecast ends"
+  :no_safe_week(_) => "has no safe bare week in the forecast"
 }
 
 pub spec fn every_layer_is_strong(section: Section, mix: Mix, pour: Pour) -> Bool {
@@ -40,6 +54,10 @@ pub spec fn freezes_while_fresh(section: Section, mix: Mix) -> Bool {
   any layer, temperature in section.temperatures {
     temperature < 32.0 and mix.psi_at(section.lab_hours[layer]) < 500.0
   }
+}
+
+pub spec fn is_unharmed(section: Section, mix: Mix, pour: Pour) -> Bool {
+  every_gap_is_acceptable(section, pour) and not freezes_while_fresh(section, mix)
 }
 
 fn is_strong(section: Section, mix: Mix, pour: Pour) -> Bool {
@@ -121,13 +139,55 @@ pub spec fn Setup.escapes_frost(self, forecast: Forecast, placed: Int, through: 
   }
 }
 
+pub spec fn Setup.keeps_its_gap(self, forecast: Forecast, placed: Int, through: Int) -> Bool {
+  every hour in placed..=through {
+    every_gap_is_acceptable(@state_at(forecast, placed, hour), @pour)
+  }
+}
+
+// The hours are written out again, so that a slip in the constant can't change this too.
+pub spec fn Setup.has_safe_week(self, forecast: Forecast, bare: Stripped) -> Bool {
+  properties = @treatment.properties()
+  bare.hour + 168 <= forecast.last_hour() and every hour in bare.hour + 1..=bare.hour + 168 {
+    is_unharmed(bare.state_at(forecast, properties, 0.0, hour), properties, @pour)
+  }
+}
+
+pub fn has_week_after(forecast: Forecast, hour: Hour) -> Bool {
+  hour + hours_watched_bare <= forecast.last_hour()
+}
+
+// Tries the next week bare, and stops at the first harm.
+pub fn Setup.is_safe_to_bare(self, forecast: Forecast, bare: Stripped) -> Bool {
+  proved require forecast.first_hour() <= bare.hour and has_week_after(forecast, bare.hour)
+
+  claim result == @has_safe_week(forecast, bare)
+
+  properties = @treatment.properties()
+  var section = copy bare.section
+  for start in bare.hour..bare.hour + hours_watched_bare {
+    stripped.advance(edit section, properties, forecast.air_at(start), no_cover)
+    if is_frost_damaged(section, properties) or not is_gap_acceptable(section, @pour) {
+      return false
+    }
+  }
+
+  true
+}
+
 // The concrete is ready at this hour, and the crew is there to strip it.
-pub spec fn Setup.may_release(self, site: Site, placed: Int, hour: Int) -> Bool {
+spec fn Setup.is_ready(self, site: Site, placed: Int, hour: Int) -> Bool {
   section = @state_at(site.forecast, placed, hour)
   site.forecast.first_hour() <= placed < hour <= site.forecast.last_hour()
     and every_layer_is_strong(section, @treatment.properties(), @pour)
     and every_gap_is_acceptable(section, @pour)
     and site.crew.can_strip_at(hour)
+}
+
+pub spec fn Setup.may_release(self, site: Site, placed: Int, hour: Int) -> Bool {
+  if not @is_ready(site, placed, hour) { return false }
+  section = @state_at(site.forecast, placed, hour)
+  not @pour.protect or @has_safe_week(site.forecast, Stripped { hour, section })
 }
 
 pub spec fn Setup.must_stay(self, site: Site, placed: Int, through: Int) -> Bool {
@@ -145,9 +205,17 @@ spec fn Setup.deserves(self, refusal: Refusal, site: Site, placed: Int) -> Bool 
       @must_stay(site, placed, hour - 1)
         and freezes_while_fresh(@state_at(site.forecast, placed, hour), @treatment.properties())
     }
+    :passes_gap => @pour.protect and any hour in placed..=last_hour {
+      @must_stay(site, placed, hour - 1)
+        and not every_gap_is_acceptable(@state_at(site.forecast, placed, hour), @pour)
+    }
     :before_forecast => placed < site.forecast.first_hour()
     :after_forecast => false
     :still_in_forms => @must_stay(site, placed, last_hour)
+    :no_safe_week(hour) => @pour.protect
+      and @is_ready(site, placed, hour)
+      and hour + 168 > last_hour
+      and @must_stay(site, placed, hour - 1)
   }
 }
 
@@ -162,7 +230,14 @@ fn fuel_hours(heater: Heater?, degree_hours: F64) -> WholeHours {
     else panic("a heater burns an hour each hour at most")
 }
 
-// Finds the first hour at which the concrete is ready and the crew is there to strip it.
+// Rules out a treatment that has let the covered concrete come to harm. Frost is named first.
+pub fn Setup.check_covered(self, section: Section) {
+  if is_frost_damaged(section, @treatment.properties()) { fail Refusal.freezes }
+  if @pour.protect and not is_gap_acceptable(section, @pour) { fail Refusal.passes_gap }
+}
+
+// Finds the first hour at which the concrete is ready and the crew is there to strip it. A
+// protected pour also waits until it's safe to bare.
 pub fn release(site: Site, setup: Setup, placed: Hour) -> Release {
   claim if succeeds {
     identical(result.section, setup.state_at(site.forecast, placed, result.hour))
@@ -174,6 +249,10 @@ pub fn release(site: Site, setup: Setup, placed: Hour) -> Release {
 
   claim if succeeds { every_gap_is_acceptable(result.section, setup.pour) }
   claim if succeeds { setup.escapes_frost(site.forecast, placed, result.hour) }
+  claim if succeeds and setup.pour.protect {
+    setup.keeps_its_gap(site.forecast, placed, result.hour)
+  }
+
   claim if succeeds {
     site.forecast.first_hour() <= placed < result.hour <= site.forecast.last_hour()
   }
@@ -199,12 +278,17 @@ pub fn release(site: Site, setup: Setup, placed: Hour) -> Release {
 
     degree_hours += setup.advance(edit section, site.forecast, start)
     hour = start + 1
-    if is_frost_damaged(section, properties) { fail Refusal.freezes }
-    if is_strong(section, properties, setup.pour)
-        and is_gap_acceptable(section, setup.pour)
-        and site.crew.can_strip_at(hour) {
-      return Release { hour, section, fuel_hours: fuel_hours(setup.treatment.heater, degree_hours) }
+    setup.check_covered(section)
+    is_ready = is_strong(section, properties, setup.pour)
+      and is_gap_acceptable(section, setup.pour)
+      and site.crew.can_strip_at(hour)
+    if not is_ready { continue }
+    if setup.pour.protect {
+      if not has_week_after(site.forecast, hour) { fail Refusal.no_safe_week(hour) }
+      if not setup.is_safe_to_bare(site.forecast, Stripped { hour, section }) { continue }
     }
+
+    return Release { hour, section, fuel_hours: fuel_hours(setup.treatment.heater, degree_hours) }
   }
 
   fail Refusal.still_in_forms

@@ -356,3 +356,43 @@ test "concrete that's kept at the lab's temperature is released at just the lab'
   expect released.age() == age
   expect (released.section.coldest_f(), released.section.warmest_f()) == (lab_f, lab_f)
 }
+
+fn protected(pour: Pour) -> Pour { Pour { ..pour, protect: true } }
+
+test "protection changes nothing for a pour that's safe to bare at its release" {
+  expect cured(60.0, protected(wall()), untreated()) == cured(60.0, wall(), untreated())
+}
+
+test "a protected pour keeps its forms, and its heater burning, until it's safe to bare" {
+  thick = Pour { ..wall(), thickness_in: 18 }
+  held = cured(40.0, protected(thick), with_heater())
+  expect held.age() > cured(40.0, thick, with_heater()).age()
+  expect held.fuel_hours == held.age().ceil_div(2)
+}
+
+test "a gap that opens in the forms rules out only a protected pour" {
+  thick = Pour { ..wall(), thickness_in: 72 }
+  expect cured(40.0, thick, untreated()).age() > 0
+  expect cured(40.0, protected(thick), untreated()) fails Refusal.passes_gap
+}
+
+// Both decks pass their gap in the first hour, but only the colder freezes that soon.
+test "the earliest harm is named, and frost if both come in one hour" {
+  (placed_f, refusal) = each((33.0, Refusal.freezes), (70.0, Refusal.passes_gap))
+  deck = Pour { ..wall(), shape: :deck, thickness_in: 6, placed_f, max_gap_f: 1.0 }
+  expect cured(0.0, deck, untreated()) fails Refusal.freezes
+  expect cured(0.0, protected(deck), untreated()) fails refusal
+}
+
+// The forecast's last hour is 15:00 on the 31st.
+fn protected_until_the_24th(strips_from: calendar.HourOfDay) -> Release {
+  site = Site { forecast: steady(60.0), crew: Crew { strips_from } }
+  (pour, forms, treatment) =
+    (protected(Pour { ..wall(), required_psi: 100.0 }), panels(), untreated())
+  release(site, Setup { pour, forms, treatment }, january_at(24, 0))
+}
+
+test "it's safe to bare with 168 hours of forecast left, and not with 167" {
+  expect protected_until_the_24th(15).hour == january_at(24, 15)
+  expect protected_until_the_24th(16) fails Refusal.no_safe_week(january_at(24, 16))
+}

@@ -60,6 +60,7 @@ pub data Pour {
   placed_f: FreshTemperature,
   required_psi: Psi,
   max_gap_f: Degrees = 35.0,
+  protect: Bool = false,  // against thermal shock, by staying covered until it's safe to bare
   mixes: Choices?,
   blankets: Choices?,
   heaters: Choices?,

@@ -60,6 +60,7 @@ test "a field that's left out has the default that README.md gives" {
 
   mix = job.mixes[0].properties.value
   expect (job.pours[0].hour, job.pours[0].max_gap_f) == (8, 35.0)
+  expect not job.pours[0].protect
   expect job.forms[0].move_hours == 0
   expect job.mixes[0].extra_per_yard == 0 and job.blankets[0].rental.value.setup == 0
   expect [mix.lab_f, mix.set_hours, mix.heat_btu_per_lb, mix.half_heat_hours, mix.activation_k]

@@ -94,7 +94,7 @@ fn options(booking: Booking, comparison: Comparison) -> Text {
 pub fn explain(treatment: Treatment, refusal: Refusal) -> Text {
   names = treatment.names()
   printf.replace_control_chars(
-    "mix {names[0]}, blanket {names[1]}, heater {names[2]}: {refusal.reason}"
+    "mix {names[0]}, blanket {names[1]}, heater {names[2]}: {refusal.reason()}"
   )
 }
 

@@ -11,8 +11,6 @@ import ./weather { Forecast }
 // ACI 301's limit, above which concrete may swell and crack years later.
 const max_temperature_f = 160.0
 
-const hours_watched_after_release = 7 * 24
-
 pub type Warning =
   | overheats(temperature_f: F64, hour: Hour)
   | gap_in_forms(gap_f: F64, hour: Hour)
@@ -65,7 +63,7 @@ pub fn for_booking(forecast: Forecast, forms: FormSet, booking: Booking) -> List
     warnings.push(:gap_in_forms(gap_f, hour))
   }
 
-  bare = history.left_bare(forecast, booking, hours_watched_after_release)
+  bare = history.left_bare(forecast, booking, cure.hours_watched_bare)
   prove every elapsed in 1..=bare.size { bare[elapsed - 1].hour == booking.release.hour + elapsed }
   if worst_gap(bare, booking.pour) is some((gap_f, hour)) {
     warnings.push(:gap_when_bare(gap_f, hour))
@@ -76,7 +74,7 @@ pub fn for_booking(forecast: Forecast, forms: FormSet, booking: Booking) -> List
     warnings.push(:frost_when_bare(frozen.hour))
   }
 
-  if bare.size < hours_watched_after_release { warnings.push(:forecast_ends) }
+  if bare.size < cure.hours_watched_bare { warnings.push(:forecast_ends) }
   warnings
 }
 
