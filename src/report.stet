@@ -35,7 +35,7 @@ pub fn warning_lines(plan: Plan) -> List<Text> {
       }
     }
 
-    if warnings.may_get_cheaper(plan.site.forecast, set) {
+    if warnings.may_get_cheaper(set) {
       name = printf.replace_control_chars(set.rotation.forms.name)
       lines.push("{name}: a longer forecast may allow a cheaper plan")
     }

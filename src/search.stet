@@ -22,9 +22,10 @@ pub type Outcome = works(Quote) | refused(Refusal)
 // What each treatment would have done for one pour, after the pours before it went as planned.
 pub data Comparison { options: List<(Treatment, Outcome)>, chosen: Size, least: Price }
 
-// There's a comparison for each of the rotation's bookings. `is_cut_short` is whether the
-// forecast's end stopped any choice of treatments, even one that's in no comparison.
-pub data Solution { rotation: Rotation, comparisons: List<Comparison>, is_cut_short: Bool }
+// There's a comparison for each of the rotation's bookings. If the forecast's end stopped any
+// choices of treatments, even ones that are in no comparison, each of them would hold the forms
+// until `cut_short_at` at least.
+pub data Solution { rotation: Rotation, comparisons: List<Comparison>, cut_short_at: Hour? }
 
 // No choice of treatments gets this pour out of its forms. The refusals are those for the earliest
 // that the forms could be free.
@@ -43,8 +44,9 @@ type Stage {
   // For each hour at which it may be released, the least that the later pours cost, if they can be
   // done.
   later_costs: Map<Hour, Price> = Map(),
-  // Some choice leaves the pour unplaced, or still in its forms, when the forecast ends.
-  is_cut_short: Bool = false,
+  // For each choice that the forecast's end stops at this pour, how long it's sure to hold the
+  // forms.
+  cut_short_at: List<Hour> = [],
 }
   // A saved trial is never for another hour or treatment.
   claim every placed, trials in @trials {
@@ -135,21 +137,31 @@ fn Stage.new(site: Site, job: Job, forms: FormSet, pour: Pour, freed_hours: [Hou
 }
 
 fn Stage.run_trials(edit self, freed: Hour?) {
-  claim identical(self, Stage { ..old self, trials: @trials, is_cut_short: @is_cut_short })
+  claim identical(self, Stage { ..old self, trials: @trials, cut_short_at: @cut_short_at })
   claim @has_tried(freed)
   claim every hour: Hour {
     if may_end_at(old @trials, hour) { may_end_at(@trials, hour) }
   }
 
   placed = rotation.placing_hour(@site, @forms, @pour, freed) catch _ {
-    @is_cut_short = true
+    @cut_short_at.push(@site.forecast.last_hour())
     return
   }
 
   if @trials.has(placed) { return }
   trials = parallel.map(@treatments, treatment => @trial(treatment, placed))
-  if trials.has(:refused(:still_in_forms)) { @is_cut_short = true }
+  @cut_short_at.extend(trials.filter_map(trial => trial.cut_short_at(@site)))
   @trials[placed] = trials
+}
+
+// If the forecast's end stopped this trial, the hour until which it's sure to hold the forms.
+fn Trial.cut_short_at(self, site: Site) -> Hour? {
+  :refused(refusal) = self else return none
+  match refusal {
+    :after_forecast | :still_in_forms => site.forecast.last_hour()
+    :no_safe_week(in_forms_until) => in_forms_until
+    :weak_mix | :freezes | :passes_gap | :before_forecast => none
+  }
 }
 
 fn Stage.trial(self, treatment: Treatment, placed: Hour) -> Trial {
@@ -235,8 +247,8 @@ fn book_best(site: Site, job: Job, forms: FormSet, stages: [Stage]) -> Solution 
   claim if succeeds { is_candidate(result.rotation, site, job, forms) }
   claim if succeeds { is_cheapest(result.rotation, site, job, forms) }
 
-  is_cut_short = stages.any(stage => stage.is_cut_short)
-  var solution = Solution { rotation: Rotation(site, forms), comparisons: [], is_cut_short }
+  cut_short_at = stages.flat_map(stage => stage.cut_short_at).min()
+  var solution = Solution { rotation: Rotation(site, forms), comparisons: [], cut_short_at }
   spec var least: Price = 0
   for index, stage in stages {
     invariant identical(solution.rotation.pours(), job.pours_on(forms)[..index])

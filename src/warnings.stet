@@ -85,12 +85,14 @@ fn worst_gap(snapshots: [Snapshot], pour: Pour) -> (F64, Hour)? {
   (widest.section.gap_f(), widest.hour)
 }
 
-// A choice that the forecast's end stopped would pay rent through the last day at least. So it can
-// only turn out cheaper if that rent is less than the plan's total for the set.
-pub fn may_get_cheaper(forecast: Forecast, set: Solution) -> Bool {
-  days = forecast.last_day - calendar.day_of(set.rotation.bookings[0].placed) + 1
+// A choice that the forecast's end stopped would pay rent through the day that it's known to hold
+// the forms. So it can only turn out cheaper if that rent is less than the plan's total for the
+// set.
+pub fn may_get_cheaper(set: Solution) -> Bool {
+  held_until = set.cut_short_at else return false
+  days = calendar.day_of(held_until) - calendar.day_of(set.rotation.bookings[0].placed) + 1
 
   // This may be too large for a Price, which mustn't refuse a job that will never pay it.
   rent_cents = i128(set.rotation.forms.rent_per_day.units) * days
-  set.is_cut_short and rent_cents < set.rotation.sums().total.units
+  rent_cents < set.rotation.sums().total.units
 }
