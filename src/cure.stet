@@ -85,6 +85,9 @@ pub fn is_frost_damaged(section: Section, properties: Mix) -> Bool {
 
 pub fn Setup.fresh_section(self) -> Section { Section(F64(@pour.thickness_in), @pour.placed_f) }
 
+// With no wrap to go into, a protected pour has only its forms to wait in.
+pub fn Setup.waits_in_forms(self) -> Bool { @pour.protect and @treatment.wrap is none }
+
 // A heater can't cool, or give more than its full fire.
 fn warming(heater: Heater, outside_f: F64) -> F64 {
   (heater.thermostat_f - outside_f).clamp(0.0, heater.max_rise_f)
@@ -187,7 +190,7 @@ spec fn Setup.is_ready(self, site: Site, placed: Int, hour: Int) -> Bool {
 pub spec fn Setup.may_release(self, site: Site, placed: Int, hour: Int) -> Bool {
   if not @is_ready(site, placed, hour) { return false }
   section = @state_at(site.forecast, placed, hour)
-  not @pour.protect or @has_safe_week(site.forecast, Stripped { hour, section })
+  not @waits_in_forms() or @has_safe_week(site.forecast, Stripped { hour, section })
 }
 
 pub spec fn Setup.must_stay(self, site: Site, placed: Int, through: Int) -> Bool {
@@ -212,7 +215,7 @@ spec fn Setup.deserves(self, refusal: Refusal, site: Site, placed: Int) -> Bool 
     :before_forecast => placed < site.forecast.first_hour()
     :after_forecast => false
     :still_in_forms => @must_stay(site, placed, last_hour)
-    :no_safe_week(hour) => @pour.protect
+    :no_safe_week(hour) => @waits_in_forms()
       and @is_ready(site, placed, hour)
       and hour + 168 > last_hour
       and @must_stay(site, placed, hour - 1)
@@ -237,7 +240,7 @@ pub fn Setup.check_covered(self, section: Section) {
 }
 
 // Finds the first hour at which the concrete is ready and the crew is there to strip it. A
-// protected pour also waits until it's safe to bare.
+// protected pour with no wrap also waits until it's safe to bare.
 pub fn release(site: Site, setup: Setup, placed: Hour) -> Release {
   claim if succeeds {
     identical(result.section, setup.state_at(site.forecast, placed, result.hour))
@@ -283,7 +286,7 @@ pub fn release(site: Site, setup: Setup, placed: Hour) -> Release {
       and is_gap_acceptable(section, setup.pour)
       and site.crew.can_strip_at(hour)
     if not is_ready { continue }
-    if setup.pour.protect {
+    if setup.waits_in_forms() {
       if not has_week_after(site.forecast, hour) { fail Refusal.no_safe_week(hour) }
       if not setup.is_safe_to_bare(site.forecast, Stripped { hour, section }) { continue }
     }

@@ -77,8 +77,8 @@ pub data Job {
 
 Job is Json
 
-// One way to cure a pour.
-pub data Treatment { mix: PricedMix, blanket: Blanket?, heater: Heater? }
+// One way to cure a pour. The blanket goes over its forms, and the wrap replaces them at release.
+pub data Treatment { mix: PricedMix, blanket: Blanket?, heater: Heater?, wrap: Blanket? = none }
 
 pub type JobError =
   | nothing_listed(list: LogLine)

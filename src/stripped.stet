@@ -4,7 +4,7 @@ import ./mix { Mix }
 import ./section { Exposure, Section }
 import ./weather { Air, Forecast }
 
-// The concrete at an hour when its forms come off.
+// The concrete at an hour when its forms, or its wrap, come off.
 pub data Stripped { hour: Hour, section: Section }
 
 pub const no_cover = 0.0
