@@ -4,8 +4,13 @@ import ./job { Blanket, FormSet, Heater, Pour, Price, Rental, Treatment, Usd, Wh
 pub type WholeDays = Int where it >= 0
 
 // A set of forms may be on rent for more days than a pour is in it, and blankets and heaters
-// aren't.
-pub data Usage { rent_days: WholeDays, curing_days: WholeDays, fuel_hours: WholeHours }
+// aren't. A wrap is on for the last of the `curing_days`, and for `days_after_release` more.
+pub data Usage {
+  rent_days: WholeDays,
+  curing_days: WholeDays,
+  fuel_hours: WholeHours,
+  days_after_release: WholeDays = 0,
+}
 
 // An amount doesn't fit in 64 bits.
 pub data TooLarge {}
@@ -34,6 +39,7 @@ pub spec fn Bill.prices(
   pour: Pour,
   treatment: Treatment,
   days: Int,
+  days_after_release: Int,
   fuel_hours: Int,
 ) -> Bool {
   heating = match treatment.heater {
@@ -42,10 +48,11 @@ pub spec fn Bill.prices(
       * (cents_for_one(heater.rental.value, days) + heater.fuel_per_hour.units * fuel_hours)
   }
 
-  blankets = match treatment.blanket {
-    none => 0
-    some(blanket) =>
-      2 * needed(blanket.rental.value, pour) * cents_for_one(blanket.rental.value, days)
+  (blanket, wrap) = (treatment.blanket, treatment.wrap)
+  blankets = if blanket is some(first) and wrap is some(second) and first.name == second.name {
+    cents_to_cover(blanket, pour, days + days_after_release)
+  } else {
+    cents_to_cover(blanket, pour, days) + cents_to_cover(wrap, pour, 1 + days_after_release)
   }
 
   // Area times thickness is in thousandths of an inch over a square foot, and a yard has 324,000.
@@ -61,16 +68,21 @@ spec fn cents_for_one(rental: Rental, days: Int) -> Int {
   rental.setup.units + rental.rent_per_day.units * days
 }
 
+spec fn cents_to_cover(cover: Blanket?, pour: Pour, days: Int) -> Int {
+  blanket = cover else return 0
+  2 * needed(blanket.rental.value, pour) * cents_for_one(blanket.rental.value, days)
+}
+
 pub fn for_pour(pour: Pour, forms: FormSet, treatment: Treatment, usage: Usage) -> Bill {
   claim if succeeds { result.form_rent == forms.rent_per_day * usage.rent_days }
   claim if succeeds {
-    result.prices(pour, treatment, usage.curing_days, usage.fuel_hours)
+    result.prices(pour, treatment, usage.curing_days, usage.days_after_release, usage.fuel_hours)
   }
 
   Bill(
     times(forms.rent_per_day, usage.rent_days),
     if treatment.heater is some(heater) { heating_cost(heater, pour, usage) } else { 0 },
-    if treatment.blanket is some(blanket) { blanket_cost(blanket, pour, usage) } else { 0 },
+    covering_cost(treatment, pour, usage),
     mix_cost(treatment.mix.extra_per_yard, pour),
   )
 }
@@ -100,19 +112,33 @@ pub fn sum(bills: [Bill]) -> Bill {
 
 fn heating_cost(heater: Heater, pour: Pour, usage: Usage) -> Price {
   rental = heater.rental.value
-  cost_of_one = add(rental_cost(rental, usage), times(heater.fuel_per_hour, usage.fuel_hours))
+  cost_of_one =
+    add(rental_cost(rental, usage.curing_days), times(heater.fuel_per_hour, usage.fuel_hours))
   times(cost_of_one, pour.area_sq_ft.ceil_div(rental.covers_sq_ft))
 }
 
+// A blanket that stays on as the wrap is one rental. Otherwise, both pay for the day of release.
+fn covering_cost(treatment: Treatment, pour: Pour, usage: Usage) -> Price {
+  if treatment.wrap is some(wrap) and treatment.blanket?.name == wrap.name {
+    return blanket_cost(treatment.blanket, pour, usage.curing_days + usage.days_after_release)
+  }
+
+  add(
+    blanket_cost(treatment.blanket, pour, usage.curing_days),
+    blanket_cost(treatment.wrap, pour, 1 + usage.days_after_release),
+  )
+}
+
 // Each of the two faces takes whole blankets.
-fn blanket_cost(blanket: Blanket, pour: Pour, usage: Usage) -> Price {
+fn blanket_cost(cover: Blanket?, pour: Pour, days: WholeDays) -> Price {
+  blanket = cover else return 0
   rental = blanket.rental.value
-  one_face = times(rental_cost(rental, usage), pour.area_sq_ft.ceil_div(rental.covers_sq_ft))
+  one_face = times(rental_cost(rental, days), pour.area_sq_ft.ceil_div(rental.covers_sq_ft))
   times(one_face, 2)
 }
 
-fn rental_cost(rental: Rental, usage: Usage) -> Price {
-  add(rental.setup, times(rental.rent_per_day, usage.curing_days))
+fn rental_cost(rental: Rental, days: WholeDays) -> Price {
+  add(rental.setup, times(rental.rent_per_day, days))
 }
 
 // This is the only amount that's ever rounded.

@@ -1,3 +1,4 @@
+import format
 import ./job { PricedMix }
 import ./samples { burner, panels, quilt, untreated, wall }
 
@@ -24,6 +25,22 @@ test "heaters and blankets are rented whole" {
   expect fully_treated(900).columns() == "500.05 158.87 64.50 333.33 1056.75"
   expect fully_treated(1000).columns() == "500.05 158.87 86.00 370.37 1115.29"
   expect fully_treated(1001).columns() == "500.05 317.74 86.00 370.74 1274.53"
+}
+
+// Eight quilts cost 32 to set up and 18 a day. Four tarps cost 40 and 4.
+test "a wrap is priced like a blanket, and as one rental if it was on the forms too" {
+  rental = Rental { covers_sq_ft: 600, rent_per_day: 1, setup: 10 }
+  tarp = Blanket { name: "tarp", r_value: 1.0, rental: format.Flat(rental) }
+  twin = Blanket { ..quilt(), name: "twin" }
+  (treatment, cost) = each(
+    (Treatment { ..untreated(), wrap: quilt() }, "158.00"),
+    (Treatment { ..untreated(), blanket: quilt(), wrap: tarp }, "154.00"),
+    (Treatment { ..untreated(), blanket: quilt(), wrap: quilt() }, "194.00"),
+    (Treatment { ..untreated(), blanket: quilt(), wrap: twin }, "244.00"),
+  )
+
+  charges = for_pour(wall(), panels(), treatment, Usage { ..usage, days_after_release: 6 })
+  expect "{charges.blankets}" == cost
 }
 
 test "a mix's extra cost is rounded once, with half a cent going up" {

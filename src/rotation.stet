@@ -4,13 +4,16 @@ import ./calendar { Day, Hour, day_of }
 import ./cure { Refusal, Release, Setup, Site }
 import ./job { FormSet, Pour, Price, Treatment, WholeHours }
 import ./section { Section }
+import ./stripped { Stripped }
 import ./weather { Forecast }
+import ./wrapping
 
 pub data Booking {
   pour: Pour,
   treatment: Treatment,
   placed: Hour,
   release: Release,
+  bare: Stripped,
   rent_days: WholeDays,
   bill: Bill,
 }
@@ -39,6 +42,10 @@ pub type Rotation {
     booking.setup(@forms).may_release(@site, booking.placed, booking.release.hour)
       and booking.setup(@forms).must_stay(@site, booking.placed, booking.release.hour - 1)
   }
+  // A wrap comes off at the first later hour that the crew is there and it's safe to bare.
+  claim every booking in @bookings {
+    wrapping.is_bared_at(@site, booking.setup(@forms), booking.release, booking.bare)
+  }
   // Each pour is placed as early as it can be.
   claim every index, booking in @bookings {
     is_first_chance(@site, @forms, booking.pour, freed_by(@bookings[..index]), booking.placed)
@@ -60,12 +67,13 @@ pub type Rotation {
   claim every booking in @bookings {
     booking.bill.form_rent == @forms.rent_per_day * booking.rent_days
   }
-  // Blankets and heaters are charged for the calendar days of their own pour.
+  // Blankets, heaters and wraps are charged for the calendar days of their own pour.
   claim every booking in @bookings {
     booking.bill.prices(
       booking.pour,
       booking.treatment,
       days_held([booking]),
+      booking.bare.hour.floor_div(24) - booking.release.hour.floor_div(24),
       booking.release.fuel_hours,
     )
   }
@@ -148,8 +156,10 @@ pub fn attempt(
   freed: Hour?,
 ) -> (Hour, Price)? {
   placed = placing_hour(site, forms, pour, freed) catch _ { return none }
-  release = cure.release(site, Setup { pour, forms, treatment }, placed) catch _ { return none }
-  used = usage(freed, placed, release.hour, release.fuel_hours)
+  setup = Setup { pour, forms, treatment }
+  release = cure.release(site, setup, placed) catch _ { return none }
+  bare = wrapping.bare(site, setup, release) catch _ { return none }
+  used = usage(freed, placed, release.hour, bare.hour, release.fuel_hours)
   charges = bill.for_pour(pour, forms, treatment, used) catch _ { return none }
   (release.hour, charges.total)
 }
@@ -170,14 +180,17 @@ pub fn Rotation.book(edit self, site: Site, pour: Pour, treatment: Treatment) {
 
   freed = @freed()
   placed = placing_hour(site, @forms, pour, freed)
-  release = cure.release(site, Setup { pour, forms: @forms, treatment }, placed)
-  used = usage(freed, placed, release.hour, release.fuel_hours)
+  setup = Setup { pour, forms: @forms, treatment }
+  release = cure.release(site, setup, placed)
+  bare = wrapping.bare(site, setup, release)
+  used = usage(freed, placed, release.hour, bare.hour, release.fuel_hours)
   charges = bill.for_pour(pour, @forms, treatment, used)
   @bookings.push(Booking {
     pour,
     treatment,
     placed,
     release,
+    bare,
     rent_days: used.rent_days,
     bill: charges,
   })
@@ -205,13 +218,20 @@ pub fn placing_hour(site: Site, forms: FormSet, pour: Pour, freed: Hour?) -> Hou
 
 // The previous pour paid through the day that it freed the forms, so this one pays from the next,
 // including any days that the set stood waiting.
-pub fn usage(freed: Hour?, placed: Hour, released: Hour, fuel_hours: WholeHours) -> Usage {
-  require (freed else placed) <= placed <= released
+pub fn usage(
+  freed: Hour?,
+  placed: Hour,
+  released: Hour,
+  bare: Hour,
+  fuel_hours: WholeHours,
+) -> Usage {
+  require (freed else placed) <= placed <= released <= bare
 
   paid_through: Int = if freed is some(hour) { day_of(hour) } else { day_of(placed) - 1 }
   Usage {
     rent_days: day_of(released) - paid_through,
     curing_days: day_of(released) - day_of(placed) + 1,
     fuel_hours,
+    days_after_release: day_of(bare) - day_of(released),
   }
 }

@@ -36,10 +36,12 @@ test "nothing is placed after the forecast's last hour" {
 }
 
 test "any part of a calendar day is a whole day" {
-  expect usage(none, january_at(4, 0), january_at(4, 23), 0).rent_days == 1
-  expect usage(none, january_at(4, 23), january_at(5, 0), 0).rent_days == 2
-  expect usage(january_at(4, 1), january_at(4, 2), january_at(4, 23), 0)
+  expect usage(none, january_at(4, 0), january_at(4, 23), january_at(4, 23), 0).rent_days == 1
+  expect usage(none, january_at(4, 23), january_at(5, 0), january_at(5, 0), 0).rent_days == 2
+  expect usage(january_at(4, 1), january_at(4, 2), january_at(4, 23), january_at(4, 23), 0)
     == Usage { rent_days: 0, curing_days: 1, fuel_hours: 0 }
+  expect usage(none, january_at(4, 0), january_at(4, 23), january_at(6, 0), 0)
+    == Usage { rent_days: 1, curing_days: 1, fuel_hours: 0, days_after_release: 2 }
 }
 
 test "a day that two pours share is charged once, and idle days go to the pour that follows" {
@@ -60,6 +62,17 @@ test "a day that two pours share is charged once, and idle days go to the pour t
       (january_at(6, 8), january_at(8, 7), "200.02"),
       (january_at(19, 8), january_at(21, 7), "1300.13"),
     ]
+}
+
+test "the forms move on while their last pour is still wrapped" {
+  pour = Pour { ..wall(), required_psi: 1500.0, protect: true }
+  var rotation = Rotation(weekday_site(), panels())
+  rotation.book(weekday_site(), pour, Treatment { ..untreated(), wrap: samples.quilt() })
+  rotation.book(weekday_site(), pour, untreated())
+  (first, second) = (rotation.bookings[0], rotation.bookings[1])
+  expect [first.release.hour, second.placed, first.bare.hour]
+    == [january_at(6, 7), january_at(6, 8), january_at(7, 7)]
+  expect first.bill.form_rent == 300.03 and first.bill.blankets == 68
 }
 
 test "a pour that's refused isn't booked" {

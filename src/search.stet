@@ -12,10 +12,11 @@ import ./calendar { Hour }
 import ./cure { Refusal, Setup, Site }
 import ./job { FormSet, Job, Pour, Price, Treatment, WholeHours, is_among }
 import ./rotation { Booking, Rotation, freed_by }
+import ./wrapping
 
 // `with_later_pours` is this bill plus the least that the set's later pours then cost. It's none if
 // they can't all be done.
-pub data Quote { released: Hour, bill: Bill, with_later_pours: Price? }
+pub data Quote { released: Hour, bare: Hour, bill: Bill, with_later_pours: Price? }
 
 pub type Outcome = works(Quote) | refused(Refusal)
 
@@ -31,7 +32,7 @@ pub data Solution { rotation: Rotation, comparisons: List<Comparison>, cut_short
 // that the forms could be free.
 pub data NoPlan { pour: Text, refusals: List<(Treatment, Refusal)> }
 
-type Trial = released(hour: Hour, fuel_hours: WholeHours) | refused(Refusal)
+type Trial = released(hour: Hour, bare: Hour, fuel_hours: WholeHours) | refused(Refusal)
 
 // One pour's part of the search.
 type Stage {
@@ -167,15 +168,10 @@ fn Trial.cut_short_at(self, site: Site) -> Hour? {
 fn Stage.trial(self, treatment: Treatment, placed: Hour) -> Trial {
   claim result.is_true_to(ending(@site, @forms, @pour, treatment, placed))
 
-  release = cure.release(
-    @site,
-    Setup { pour: @pour, forms: @forms, treatment },
-    placed,
-  ) catch refusal {
-    return :refused(refusal)
-  }
-
-  :released(release.hour, release.fuel_hours)
+  setup = Setup { pour: @pour, forms: @forms, treatment }
+  release = cure.release(@site, setup, placed) catch refusal { return :refused(refusal) }
+  bare = wrapping.bare(@site, setup, release) catch refusal { return :refused(refusal) }
+  :released(release.hour, bare.hour, release.fuel_hours)
 }
 
 // Earliest first.
@@ -186,7 +182,11 @@ fn Stage.release_hours(self) -> List<Hour> {
 
   var hours = Set<Hour>()
   for _, trials in @trials {
-    hours.extend(trials.filter_map(trial => if trial is :released(hour, _) { hour } else { none }))
+    hours.extend(trials.filter_map(trial => if trial is :released(hour, _, _) {
+      hour
+    } else {
+      none
+    }))
   }
 
   hours.keys().sorted()
@@ -325,16 +325,16 @@ fn Stage.outcomes(self, freed: Hour?) -> List<Outcome> {
   trials = @trials.get(placed) else panic("the forward pass tried every placing hour")
   List.filled_by(trials.size, index => match trials[index] {
     :refused(refusal) => Outcome.refused(refusal)
-    :released(hour, fuel_hours) => {
-      usage = rotation.usage(freed, placed, hour, fuel_hours)
-      Outcome.works(@quote(hour, bill.for_pour(@pour, @forms, @treatments[index], usage)))
+    :released(hour, bare, fuel_hours) => {
+      usage = rotation.usage(freed, placed, hour, bare, fuel_hours)
+      Outcome.works(@quote(hour, bare, bill.for_pour(@pour, @forms, @treatments[index], usage)))
     }
   })
 }
 
-fn Stage.quote(self, released: Hour, charges: Bill) -> Quote {
+fn Stage.quote(self, released: Hour, bare: Hour, charges: Bill) -> Quote {
   with_later_pours = @later_costs.get(released).map(later => bill.add(charges.total, later))
-  Quote { released, bill: charges, with_later_pours }
+  Quote { released, bare, bill: charges, with_later_pours }
 }
 
 fn Stage.compare(self, freed: Hour?) -> Comparison {

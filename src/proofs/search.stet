@@ -3,21 +3,24 @@
 // than the rival goes on to pay (`costs_no_less`). The last pass pays just what was recorded.
 part of search
 
-// The hour of release and the fuel, or none if the treatment is ruled out. Only claims call this.
+// The release, the bare hour and the fuel, or none if the treatment is ruled out. Only claims call
+// this.
 fn ending(
   site: Site,
   forms: FormSet,
   pour: Pour,
   treatment: Treatment,
   placed: Hour,
-) -> (Hour, WholeHours)? {
-  release = cure.release(site, Setup { pour, forms, treatment }, placed) catch _ { return none }
-  (release.hour, release.fuel_hours)
+) -> (Hour, Hour, WholeHours)? {
+  setup = Setup { pour, forms, treatment }
+  release = cure.release(site, setup, placed) catch _ { return none }
+  bare = wrapping.bare(site, setup, release) catch _ { return none }
+  (release.hour, bare.hour, release.fuel_hours)
 }
 
-spec fn Trial.is_true_to(self, end: (Hour, WholeHours)?) -> Bool {
+spec fn Trial.is_true_to(self, end: (Hour, Hour, WholeHours)?) -> Bool {
   match self {
-    :released(hour, fuel_hours) => end == (hour, fuel_hours)
+    :released(hour, bare, fuel_hours) => end == (hour, bare, fuel_hours)
     :refused(_) => end is none
   }
 }
@@ -29,7 +32,7 @@ spec fn Stage.attempt(self, index: Int, freed: Hour?) -> (Hour, Price)? {
 // One of these trials releases the pour at this hour.
 spec fn may_end_at(tried: Map<Hour, List<Trial>>, hour: Hour) -> Bool {
   any _, trials in tried {
-    any trial in trials { trial is :released(end, _) and end == hour }
+    any trial in trials { trial is :released(end, _, _) and end == hour }
   }
 }
 
