@@ -20,6 +20,8 @@ pub data Setup { pour: read Pour, forms: read FormSet, treatment: read Treatment
 // heater burned, in hours at full fire.
 pub data Release { hour: Hour, section: Section, fuel_hours: WholeHours }
 
+pub fn Release.stripped(self) -> Stripped { Stripped { hour: @hour, section: @section } }
+
 pub type Refusal =
   | weak_mix
   | freezes

@@ -25,13 +25,13 @@ pub fn costs(plan: Plan) -> Text {
   sheet.take_text()
 }
 
-// A row for each hour that each pour is in its forms.
+// A row for each hour that each pour is in its forms or its wrap.
 pub fn hours(plan: Plan) -> Text {
   var sheet = csv.Writer.for_people(',', line_ending: :lf)
   sheet.write_row(["pour", "time", "outside_f", "coldest_f", "warmest_f", "gap_f", "weakest_psi"])
   for set in plan.sets {
     for booking in set.rotation.bookings {
-      for snapshot in history.in_forms(plan.site.forecast, set.rotation.forms, booking) {
+      for snapshot in history.covered(plan.site.forecast, set.rotation.forms, booking) {
         sheet.write_row([
           booking.pour.name,
           calendar.timestamp(snapshot.hour),

@@ -1,6 +1,7 @@
 // Replays a booked pour hour by hour. The search keeps only where each cure ends.
 import ./calendar { Hour }
 import ./job { FormSet }
+import ./mix { Mix }
 import ./rotation { Booking }
 import ./section { Section }
 import ./stripped { Stripped, no_cover }
@@ -35,28 +36,52 @@ pub fn in_forms(forecast: Forecast, forms: FormSet, booking: Booking) -> List<Sn
   snapshots
 }
 
-// What this pour has become by `hour`, if it has stood bare in the weather since its release.
-pub spec fn bare_state_at(forecast: Forecast, booking: Booking, hour: Int) -> Section {
-  bare = Stripped { hour: booking.release.hour, section: booking.release.section }
-  bare.state_at(forecast, booking.treatment.properties(), 0.0, hour)
+// Each hour from placing through the bare hour.
+pub fn covered(forecast: Forecast, forms: FormSet, booking: Booking) -> List<Snapshot> {
+  formed = in_forms(forecast, forms, booking)
+  wrap = booking.treatment.wrap else return formed
+  (mix, hours) = (booking.treatment.properties(), booking.bare.hour - booking.release.hour)
+  formed + out_of_forms(forecast, booking.release.stripped(), mix, wrap.r_value, hours)
 }
 
-// The hours after release with both faces open to the air, as far as the forecast goes.
-pub fn left_bare(forecast: Forecast, booking: Booking, hours: Size) -> List<Snapshot> {
-  require forecast.first_hour() <= booking.release.hour
+// What this pour has become by `hour`, if it has stood in the weather since its bare hour.
+pub spec fn bare_state_at(forecast: Forecast, booking: Booking, hour: Int) -> Section {
+  booking.bare.state_at(forecast, booking.treatment.properties(), 0.0, hour)
+}
 
-  claim result.size == max(0, min(hours, forecast.last_hour() - booking.release.hour))
+// The hours after the bare hour with both faces open to the air, as far as the forecast goes.
+pub fn left_bare(forecast: Forecast, booking: Booking, hours: Size) -> List<Snapshot> {
+  require forecast.first_hour() <= booking.bare.hour
+
+  claim result.size == max(0, min(hours, forecast.last_hour() - booking.bare.hour))
   claim every index, snapshot in result {
-    snapshot.hour == booking.release.hour + 1 + index
+    snapshot.hour == booking.bare.hour + 1 + index
       and identical(snapshot.section, bare_state_at(forecast, booking, snapshot.hour))
   }
 
-  released = booking.release.hour
-  var section = booking.release.section, snapshots = List<Snapshot>()
-  for start in released..min(released + hours, forecast.last_hour()) {
-    invariant identical(section, bare_state_at(forecast, booking, start))
+  out_of_forms(forecast, booking.bare, booking.treatment.properties(), no_cover, hours)
+}
 
-    stripped.advance(edit section, booking.treatment.properties(), forecast.air_at(start), no_cover)
+fn out_of_forms(
+  forecast: Forecast,
+  since: Stripped,
+  mix: Mix,
+  cover_r: F64,
+  hours: Size,
+) -> List<Snapshot> {
+  require forecast.first_hour() <= since.hour
+
+  claim result.size == max(0, min(hours, forecast.last_hour() - since.hour))
+  claim every index, snapshot in result {
+    snapshot.hour == since.hour + 1 + index
+      and identical(snapshot.section, since.state_at(forecast, mix, cover_r, snapshot.hour))
+  }
+
+  var section = since.section, snapshots = List<Snapshot>()
+  for start in since.hour..min(since.hour + hours, forecast.last_hour()) {
+    invariant identical(section, since.state_at(forecast, mix, cover_r, start))
+
+    stripped.advance(edit section, mix, forecast.air_at(start), cover_r)
     snapshots.push(Snapshot { hour: start + 1, outside: forecast.air_at(start + 1), section })
   }
 

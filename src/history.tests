@@ -53,3 +53,16 @@ test "forms come off at the first working hour that the rules allow, and nothing
     for layer, psi in strengths { expect psi >= 500.0 or temperatures[layer] >= 32.0 }
   }
 }
+
+test "a wrapped pour is replayed at each hour from placing through its bare hour" {
+  site = cure.Site { forecast: samples.steady(20.0), crew: Crew {} }
+  treatment = Treatment { ..untreated(), heater: burner(), wrap: quilt() }
+  var rotation = Rotation(site, panels())
+  rotation.book(site, Pour { ..wall(), protect: true }, treatment)
+  booking = rotation.bookings[0]
+  snapshots = covered(site.forecast, panels(), booking)
+  for index, snapshot in snapshots { expect snapshot.hour == booking.placed + index }
+
+  expect snapshots.last()?.hour == booking.bare.hour and booking.bare.hour > booking.release.hour
+  expect snapshots.last()?.section == booking.bare.section
+}

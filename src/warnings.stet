@@ -47,24 +47,22 @@ pub fn for_booking(forecast: Forecast, forms: FormSet, booking: Booking) -> List
   // A pour with no warning can stand bare for a whole week. The hours are written out again, so
   // that a slip in the constant can't change this too.
   claim if result.is_empty() {
-    every elapsed in 1..=168 {
-      is_safe_bare(forecast, booking, booking.release.hour + elapsed)
-    }
+    every elapsed in 1..=168 { is_safe_bare(forecast, booking, booking.bare.hour + elapsed) }
   }
 
   var warnings = List<Warning>()
-  in_forms = history.in_forms(forecast, forms, booking)
-  if in_forms.max_by(snapshot => snapshot.section.warmest_f()) is some(peak)
+  covered = history.covered(forecast, forms, booking)
+  if covered.max_by(snapshot => snapshot.section.warmest_f()) is some(peak)
       and peak.section.warmest_f() > max_temperature_f {
     warnings.push(:overheats(peak.section.warmest_f(), peak.hour))
   }
 
-  if worst_gap(in_forms, booking.pour) is some((gap_f, hour)) {
+  if worst_gap(covered, booking.pour) is some((gap_f, hour)) {
     warnings.push(:gap_in_forms(gap_f, hour))
   }
 
   bare = history.left_bare(forecast, booking, cure.hours_watched_bare)
-  prove every elapsed in 1..=bare.size { bare[elapsed - 1].hour == booking.release.hour + elapsed }
+  prove every elapsed in 1..=bare.size { bare[elapsed - 1].hour == booking.bare.hour + elapsed }
   if worst_gap(bare, booking.pour) is some((gap_f, hour)) {
     warnings.push(:gap_when_bare(gap_f, hour))
   }

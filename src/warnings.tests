@@ -26,6 +26,22 @@ test "blankets can hide a gap that opens once they're off" {
   expect warnings_at(20.0, wall(), blanketed) is [:gap_when_bare(gap, _)] and gap > 35.0
 }
 
+test "a protected pour isn't warned of the gap that it waited out" {
+  treatment = Treatment { ..untreated(), blanket: quilt(), wrap: each(none, some(quilt())) }
+  expect warnings_at(20.0, Pour { ..wall(), protect: true }, treatment) == []
+}
+
+test "a pour that only passes 160 F in its wrap is warned of that" {
+  site = cure.Site { forecast: steady(90.0), crew: calendar.Crew {} }
+  pour = Pour { ..wall(), thickness_in: 24, placed_f: 90.0, required_psi: 100.0, protect: true }
+  var rotation = Rotation(site, panels())
+  rotation.book(site, pour, Treatment { ..untreated(), wrap: quilt() })
+  booking = rotation.bookings[0]
+  expect booking.release.section.warmest_f() < 160.0
+  expect for_booking(site.forecast, panels(), booking) is [:overheats(_, hour)]
+    and booking.release.hour < hour < booking.bare.hour
+}
+
 test "a pour that's released with under 500 psi may still freeze" {
   thin = Pour { ..wall(), thickness_in: 4, required_psi: 100.0 }
   expect warnings_at(10.0, thin, Treatment { ..untreated(), heater: burner() })

@@ -6,13 +6,8 @@ import ./weather { Forecast }
 
 // What this pour has become by `hour`, if it has been in its wrap since its release.
 pub spec fn state_at(forecast: Forecast, setup: Setup, release: Release, hour: Int) -> Section {
-  wrapped = Stripped { hour: release.hour, section: release.section }
-  wrapped.state_at(
-    forecast,
-    setup.treatment.properties(),
-    setup.treatment.wrap?.r_value else 0.0,
-    hour,
-  )
+  wrap_r: F64 = setup.treatment.wrap?.r_value else 0.0
+  release.stripped().state_at(forecast, setup.treatment.properties(), wrap_r, hour)
 }
 
 pub spec fn escapes_harm(forecast: Forecast, setup: Setup, release: Release, through: Int) -> Bool {
@@ -77,7 +72,7 @@ pub fn bare(site: Site, setup: Setup, release: Release) -> Stripped {
     setup.treatment.wrap is not none and is_deserved(refusal, site, setup, release)
   }
 
-  var now = Stripped { hour: release.hour, section: release.section }
+  var now = release.stripped()
   wrap = setup.treatment.wrap else return now
   for start in release.hour..site.forecast.last_hour() {
     air = site.forecast.air_at(start)
