@@ -8,15 +8,18 @@ import ./report
 // A row for each pour. There's no total, so that a column can be summed.
 pub fn costs(plan: Plan) -> Text {
   var sheet = csv.Writer.for_people(',', line_ending: :lf)
-  sheet.write_row([
-    "pour", "forms", "mix", "blanket", "heater", "placed", "released", "rent_days",
-    "form_rent", "heating", "blankets", "mix_extra", "total",
-  ])
+  layout = report.Layout.of(plan)
+  sheet.write_row(
+    layout.cells(["pour", "forms", "mix", "blanket", "heater"], "wrap")
+      + layout.cells(["placed", "released"], "bare")
+      + ["rent_days", "form_rent", "heating", "blankets", "mix_extra", "total"]
+  )
 
   for set in plan.sets {
     for booking in set.rotation.bookings {
-      names = [booking.pour.name, set.rotation.forms.name] + booking.treatment.names()
-      times = [booking.placed, booking.release.hour].map(hour => calendar.timestamp(hour))
+      names = [booking.pour.name, set.rotation.forms.name] + layout.names(booking.treatment)
+      in_forms = [booking.placed, booking.release.hour].map(hour => calendar.timestamp(hour))
+      times = layout.cells(in_forms, calendar.timestamp(booking.bare.hour))
       amounts = booking.bill.amounts().map(amount => amount.text())
       sheet.write_row(names + times + ["{booking.rent_days}"] + amounts)
     }

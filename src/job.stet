@@ -46,7 +46,7 @@ pub type Shape = wall | deck
 // The names that a pour may choose among. If there's no list, it may use any.
 pub type Choices = List<Text> where it.size > 0, "must have at least one name"
 
-// The name for going without a blanket or a heater.
+// The name for going without a blanket, a heater or a wrap.
 pub const no_equipment = "none"
 
 pub data Pour {
@@ -112,6 +112,8 @@ pub spec fn are_distinct(names: [Text]) -> Bool {
 pub spec fn Job.pours_on(self, forms: FormSet) -> [Pour] {
   @pours.filter(pour => pour.forms == forms.name)
 }
+
+pub fn Job.has_protected_pour(self) -> Bool { @pours.any(pour => pour.protect) }
 
 // A misspelled field is refused, since its default could quietly change a price or a limit.
 pub fn parse(source: [u8]) -> Job {
@@ -248,5 +250,7 @@ fn combinations(mixes: [PricedMix], blankets: [Blanket?], heaters: [Heater?]) ->
 pub fn Treatment.names(self) -> List<Text> {
   [@mix.name, @blanket?.name else no_equipment, @heater?.name else no_equipment]
 }
+
+pub fn Treatment.wrap_name(self) -> Text { @wrap?.name else no_equipment }
 
 pub fn Treatment.properties(self) -> read Mix { @mix.properties.value }

@@ -54,8 +54,9 @@ fn output_for(options: Options) -> Text {
 
 fn report_no_plan(failure: NoPlan) -> u8 {
   Log.line("formwork: no treatment works for pour {failure.pour}")
+  layout = report.Layout { shows_wraps: failure.has_protected_pour }
   for (treatment, refusal) in failure.refusals {
-    Log.line("  {system.unquoted_line(report.explain(treatment, refusal))}")
+    Log.line("  {system.unquoted_line(report.explain(layout, treatment, refusal))}")
   }
 
   1

@@ -172,3 +172,37 @@ test "rent to the forecast's end that's too large to count doesn't refuse the jo
     expect not ran.stderr.contains("cheaper")
   })
 }
+
+test "a choice with no safe bare week is ruled out, and brings the warning of cost" with scenarios {
+  expect_golden_report("no_week")
+}
+
+test "if no treatment has a safe bare week, there's no plan" with scenarios {
+  stderr = """
+    formwork: no treatment works for pour Wall
+      mix standard, blanket none, heater none, wrap none: has no safe bare week in the forecast
+      mix fast, blanket none, heater none, wrap none: has no safe bare week in the forecast
+
+    """
+
+  scenarios.run(main, autostart: false, files: golden, () => {
+    write_file("no_week.csv", golden_text("no_week.csv").replace("2027-01-19,50,62,3\n", ""))
+    expect run_command("no_week.json no_week.csv") == CommandResult { exit_code: 1, stderr }
+  })
+}
+
+test "an unprotected pour's reasons name its wrap if any other pour is protected" with scenarios {
+  with_tool(() => {
+    write_file("job", lab_job.replace(`"Roof"`, `"Roof", "protect": true`))
+    write_file("weather", lab_weather(4, 7))
+    expect run_command("job weather").stderr
+      .ends_with("heater none, wrap none: is still in its forms when the forecast ends\n")
+  })
+}
+
+test "a job whose pours say that they aren't protected prints no wraps" with scenarios {
+  with_tool(() => {
+    write_file("job", lab_job.replace(`"Roof"`, `"Roof", "protect": false`))
+    expect run_command("job weather") == CommandResult { stdout: lab_report }
+  })
+}

@@ -10,6 +10,7 @@ pub type Plan {
   pub readonly site: Site,
   pub readonly sets: List<Solution>,
   pub readonly sums: Bill,
+  pub readonly has_protected_pour: Bool,
 }
   // Every set was cured in this weather, by this crew.
   claim every set in @sets { identical(set.rotation.site, @site) }
@@ -82,7 +83,7 @@ pub fn Plan.new(job: Job, take forecast: Forecast) -> Plan {
   }
 
   sums = bill.sum(sets.map(set => set.rotation.sums()))
-  Plan { site, sets, sums }
+  Plan { site, sets, sums, has_protected_pour: job.has_protected_pour() }
 }
 
 spec fn set_names(sets: [Solution]) -> [Text] { sets.map(set => set.rotation.forms.name) }

@@ -2,7 +2,7 @@
 import printf
 import unicode { Align }
 import ./bill { Bill }
-import ./calendar
+import ./calendar { Hour }
 import ./cure { Refusal }
 import ./job { Treatment, Usd }
 import ./mix { Mix }
@@ -12,11 +12,31 @@ import ./search { Comparison }
 import ./section { Section }
 import ./warnings
 
+// Wraps and bare hours are shown for every pour if the job protects any, and otherwise for none.
+pub data Layout { shows_wraps: Bool }
+
+pub fn Layout.of(plan: Plan) -> Layout { Layout { shows_wraps: plan.has_protected_pour } }
+
+pub fn Layout.cells(self, usual: [Text], for_wraps: Text) -> List<Text> {
+  if @shows_wraps { usual + [for_wraps] } else { usual }
+}
+
+pub fn Layout.names(self, treatment: Treatment) -> List<Text> {
+  @cells(treatment.names(), treatment.wrap_name())
+}
+
+fn Layout.times(self, released: Hour, bare: Hour) -> List<Text> {
+  @cells([calendar.describe(released)], calendar.describe(bare))
+}
+
+fn Layout.name_headings(self) -> List<Text> { @cells(["Mix", "Blanket", "Heater"], "Wrap") }
+fn Layout.time_headings(self) -> List<Text> { @cells(["Released"], "Bare") }
+
 pub fn text(plan: Plan) -> Text {
   var tables = List<Text>()
   for set in plan.sets {
     for index, booking in set.rotation.bookings {
-      tables.push(options(booking, set.comparisons[index]))
+      tables.push(options(Layout.of(plan), booking, set.comparisons[index]))
     }
   }
 
@@ -68,10 +88,9 @@ pub fn weakest_psi(section: Section, mix: Mix) -> Text {
   mix.psi_at(section.least_lab_hours()).floor().to_fixed(0)
 }
 
-fn options(booking: Booking, comparison: Comparison) -> Text {
-  var rows: List<List<Text>> = [
-    ["", "Mix", "Blanket", "Heater", "Released"] + cost_headings + ["Job"],
-  ]
+fn options(layout: Layout, booking: Booking, comparison: Comparison) -> Text {
+  labels: List<Text> = [""] + layout.name_headings() + layout.time_headings()
+  var rows: List<List<Text>> = [labels + cost_headings + ["Job"]]
   var ruled_out = ""
   for index, (treatment, outcome) in comparison.options {
     match outcome {
@@ -79,41 +98,47 @@ fn options(booking: Booking, comparison: Comparison) -> Text {
         mark = if index == comparison.chosen { "*" } else { "" }
         added =
           quote.with_later_pours.map(cost => "+{dollars(cost - comparison.least)}") else "stuck"
-        released = calendar.describe(quote.released)
-        rows.push([mark] + treatment.names() + [released] + cost_cells(quote.bill) + [added])
+        times = layout.times(quote.released, quote.bare)
+        rows.push([mark] + layout.names(treatment) + times + cost_cells(quote.bill) + [added])
       }
-      :refused(refusal) => ruled_out.add("x  {explain(treatment, refusal)}\n")
+      :refused(refusal) => ruled_out.add("x  {explain(layout, treatment, refusal)}\n")
     }
   }
 
   name = printf.replace_control_chars(booking.pour.name)
-  titled_table("OPTIONS ($) for {name}, placed {calendar.describe(booking.placed)}", 5, rows)
-    + ruled_out
+  title = "OPTIONS ($) for {name}, placed {calendar.describe(booking.placed)}"
+  titled_table(title, labels.size, rows) + ruled_out
 }
 
-pub fn explain(treatment: Treatment, refusal: Refusal) -> Text {
+pub fn explain(layout: Layout, treatment: Treatment, refusal: Refusal) -> Text {
   names = treatment.names()
+  wrap = if layout.shows_wraps { ", wrap {treatment.wrap_name()}" } else { "" }
   printf.replace_control_chars(
-    "mix {names[0]}, blanket {names[1]}, heater {names[2]}: {refusal.reason()}"
+    "mix {names[0]}, blanket {names[1]}, heater {names[2]}{wrap}: {refusal.reason()}"
   )
 }
 
 fn release_dates(plan: Plan) -> Text {
-  var rows: List<List<Text>> = [["Pour", "Forms", "Placed", "Released", "Weakest psi", "Gap F"]]
+  layout = Layout.of(plan)
+  labels: List<Text> = ["Pour", "Forms", "Placed"] + layout.time_headings()
+  var rows: List<List<Text>> = [labels + ["Weakest psi", "Gap F"]]
   for set in plan.sets {
     for booking in set.rotation.bookings {
-      rows.push([
+      placing: List<Text> = [
         booking.pour.name,
         set.rotation.forms.name,
         calendar.describe(booking.placed),
-        calendar.describe(booking.release.hour),
-        weakest_psi(booking.release.section, booking.treatment.properties()).with_commas(),
-        booking.release.section.gap_f().to_fixed(1),
-      ])
+      ]
+      rows.push(
+        placing + layout.times(booking.release.hour, booking.bare.hour) + [
+          weakest_psi(booking.release.section, booking.treatment.properties()).with_commas(),
+          booking.release.section.gap_f().to_fixed(1),
+        ]
+      )
     }
   }
 
-  titled_table("RELEASE DATES", 4, rows)
+  titled_table("RELEASE DATES", labels.size, rows)
 }
 
 fn form_rent(plan: Plan) -> Text {
@@ -134,20 +159,22 @@ fn form_rent(plan: Plan) -> Text {
 }
 
 fn costs(plan: Plan) -> Text {
-  var rows: List<List<Text>> = [["Pour", "Mix", "Blanket", "Heater", "Days"] + cost_headings]
+  layout = Layout.of(plan)
+  labels: List<Text> = ["Pour"] + layout.name_headings()
+  var rows: List<List<Text>> = [labels + ["Days"] + cost_headings]
   for set in plan.sets {
     for booking in set.rotation.bookings {
       rows.push(
         [booking.pour.name]
-          + booking.treatment.names()
+          + layout.names(booking.treatment)
           + ["{booking.rent_days}"]
           + cost_cells(booking.bill)
       )
     }
   }
 
-  rows.push(["Total", "", "", "", ""] + cost_cells(plan.sums))
-  titled_table("COSTS ($)", 4, rows)
+  rows.push(["Total"] + List.filled(labels.size, Text("")) + cost_cells(plan.sums))
+  titled_table("COSTS ($)", labels.size, rows)
 }
 
 const cost_headings: List<Text> = ["Rent", "Heating", "Blankets", "Mix extra", "Total"]

@@ -368,5 +368,6 @@ test "the reasons given are those for the earliest that the forms could be free"
   expect cheapest(site, job_of([first, second]), panels()) fails NoPlan {
     pour: "second",
     refusals: [(_, :still_in_forms), ..],
+    has_protected_pour: false,
   }
 }
