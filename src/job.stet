@@ -64,7 +64,8 @@ pub data Pour {
   mixes: Choices?,
   blankets: Choices?,
   heaters: Choices?,
-}
+  wraps: Choices?,
+} where protect or wraps is none, "wraps can only be listed if protect is true"
 
 pub data Job {
   crew: Crew = Crew {},
@@ -125,6 +126,7 @@ pub fn parse(source: [u8]) -> Job {
   job.check_list("mixes", job.mixes.map(mix => mix.name), pour => pour.mixes)
   blankets = job.blankets.map(blanket => blanket.name) + [no_equipment]
   job.check_list("blankets", blankets, pour => pour.blankets)
+  job.check_list("blankets", blankets, pour => pour.wraps)
   heaters = job.heaters.map(heater => heater.name) + [no_equipment]
   job.check_list("heaters", heaters, pour => pour.heaters)
   job
@@ -171,6 +173,7 @@ pub spec fn Job.offers(self, pour: Pour, treatment: Treatment) -> Bool {
   @offers_mix(pour, treatment.mix)
     and @offers_blanket(pour, treatment.blanket)
     and @offers_heater(pour, treatment.heater)
+    and @offers_wrap(pour, treatment.wrap)
 }
 
 spec fn Job.offers_mix(self, pour: Pour, mix: PricedMix) -> Bool {
@@ -185,6 +188,11 @@ spec fn Job.offers_blanket(self, pour: Pour, blanket: Blanket?) -> Bool {
 spec fn Job.offers_heater(self, pour: Pour, heater: Heater?) -> Bool {
   item = heater else return is_allowed(pour.heaters, "none")
   is_among(item, @heaters) and is_allowed(pour.heaters, item.name)
+}
+
+spec fn Job.offers_wrap(self, pour: Pour, wrap: Blanket?) -> Bool {
+  item = wrap else return is_allowed(pour.wraps, "none")
+  pour.protect and is_among(item, @blankets) and is_allowed(pour.wraps, item.name)
 }
 
 spec fn is_allowed(choices: Choices?, name: Text) -> Bool {
@@ -207,39 +215,52 @@ fn equipment_choices<T: Copy>(items: [T], choices: Choices?, name_of: fn(T) -> T
   allowed
 }
 
-// Every combination of a mix, a blanket and a heater that the pour allows.
+// Every combination of a mix, a blanket, a heater and a wrap that the pour allows.
 pub fn Job.treatments_for(self, pour: Pour) -> List<Treatment> {
   claim every treatment: Treatment { is_among(treatment, result) == @offers(pour, treatment) }
 
   mixes = @mixes.filter(mix => allows(pour.mixes, mix.name))
   blankets = equipment_choices(@blankets, pour.blankets, item => item.name)
   heaters = equipment_choices(@heaters, pour.heaters, item => item.name)
+  wrappers: [Blanket] = if pour.protect { @blankets } else { [] }
+  wraps = equipment_choices(wrappers, pour.wraps, item => item.name)
   prove every mix: PricedMix { is_among(mix, mixes) == @offers_mix(pour, mix) }
   prove every blanket: Blanket? {
     is_among(blanket, blankets) == @offers_blanket(pour, blanket)
   }
 
   prove every heater: Heater? { is_among(heater, heaters) == @offers_heater(pour, heater) }
-  combinations(mixes, blankets, heaters)
+  prove every wrap: Blanket? { is_among(wrap, wraps) == @offers_wrap(pour, wrap) }
+  combinations(mixes, blankets, heaters, wraps)
 }
 
-fn combinations(mixes: [PricedMix], blankets: [Blanket?], heaters: [Heater?]) -> List<Treatment> {
+fn combinations(
+  mixes: [PricedMix],
+  blankets: [Blanket?],
+  heaters: [Heater?],
+  wraps: [Blanket?],
+) -> List<Treatment> {
   claim every made in result {
     is_among(made.mix, mixes)
       and is_among(made.blanket, blankets)
       and is_among(made.heater, heaters)
+      and is_among(made.wrap, wraps)
   }
 
   claim every mix in mixes {
     every blanket in blankets {
-      every heater in heaters { is_among(Treatment { mix, blanket, heater }, result) }
+      every heater in heaters {
+        every wrap in wraps { is_among(Treatment { mix, blanket, heater, wrap }, result) }
+      }
     }
   }
 
   var treatments = List<Treatment>()
   for mix in mixes {
     for blanket in blankets {
-      for heater in heaters { treatments.push(Treatment { mix, blanket, heater }) }
+      for heater in heaters {
+        for wrap in wraps { treatments.push(Treatment { mix, blanket, heater, wrap }) }
+      }
     }
   }
 

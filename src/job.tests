@@ -13,6 +13,22 @@ test "a pour is offered every combination that it allows" {
     == ["standard R-5 none", "fast R-5 none"]
 }
 
+fn heaters_and_wraps_with(choices: Str) -> List<Text> {
+  job = parse(example_job.replace(`["standard"]`, `["standard"], "blankets": ["none"], ` + choices))
+  job.treatments_for(job.pours[2]).map(offered => "{offered.names()[2]} {offered.wrap_name()}")
+}
+
+test "a protected pour is offered each wrap that it allows, after the heaters" {
+  expect heaters_and_wraps_with(`"protect": false`) == ["none none", "propane none"]
+  expect heaters_and_wraps_with(`"protect": true`)
+    == ["none none", "none R-5", "propane none", "propane R-5"]
+  expect heaters_and_wraps_with(`"protect": true, "wraps": ["R-5", "none"]`)
+    == heaters_and_wraps_with(`"protect": true`)
+  expect heaters_and_wraps_with(`"protect": true, "wraps": ["R-5"]`) == ["none R-5", "propane R-5"]
+}
+
+const needs_protect = `"pours[2]": wraps can only be listed if protect is true`
+
 test "a mistake in the job is named" {
   (right, wrong, message) = each(
     (`"East wall"`, `"North wall"`, `pours: the name "North wall" is already taken`),
@@ -21,6 +37,13 @@ test "a mistake in the job is named" {
     (`["standard"]`, `["slow"]`, "pour Abutment: slow isn't among the mixes"),
     (`"mixes": ["standard"]`, `"blankets": ["x"]`, "pour Abutment: x isn't among the blankets"),
     (`"mixes": ["standard"]`, `"heaters": ["x"]`, "pour Abutment: x isn't among the heaters"),
+    (
+      `"mixes": ["standard"]`,
+      `"protect": true, "wraps": ["x"]`,
+      "pour Abutment: x isn't among the blankets",
+    ),
+    (`"mixes": ["standard"]`, `"wraps": ["x"]`, needs_protect),
+    (`"mixes": ["standard"]`, `"protect": false, "wraps": ["none"]`, needs_protect),
     (`"forms": "deck tables"`, `"forms": "x"`, `pour "Roof deck": x isn't among the forms`),
     (`["standard"]`, "[]", `"pours[2].mixes": must have at least one name`),
     ("385.00", "-385.00", `"forms[0].rent_per_day": can't be negative`),

@@ -206,3 +206,60 @@ test "a job whose pours say that they aren't protected prints no wraps" with sce
     expect run_command("job weather") == CommandResult { stdout: lab_report }
   })
 }
+
+test "protecting the example's abutment prices its wrap, and ends its warning" with scenarios {
+  stdout = """
+    pour,forms,mix,blanket,heater,wrap,placed,released,bare,rent_days,form_rent,heating,blankets,mix_extra,total
+    North wall,wall panels,fast,none,none,none,2027-01-11 08:00,2027-01-12 07:00,2027-01-12 07:00,2,770.00,0.00,0.00,833.33,1603.33
+    East wall,wall panels,fast,none,none,none,2027-01-13 08:00,2027-01-14 14:00,2027-01-14 14:00,2,770.00,0.00,0.00,509.26,1279.26
+    Abutment,wall panels,standard,none,none,R-5,2027-01-15 08:00,2027-01-19 07:00,2027-01-25 07:00,5,1925.00,0.00,310.00,0.00,2235.00
+    Roof deck,deck tables,fast,R-5,none,none,2027-01-25 08:00,2027-01-26 10:00,2027-01-26 10:00,2,1225.00,0.00,560.00,1041.67,2826.67
+
+    """
+
+  protected = example_job.replace(`["standard"]`, `["standard"], "protect": true`)
+  files: [(Str, [u8])] = [("job", protected), ("weather", example_weather)]
+  scenarios.run(main, autostart: false, files: files, () => {
+    expect run_command("job weather --csv costs") == CommandResult { stdout }
+  })
+}
+
+test "each blanket is priced with each wrap, and a wrap frees the forms" with scenarios {
+  expect_golden_report("wraps")
+}
+
+test "a thick block passes its gap unless well covered, and is warned of heat" with scenarios {
+  expect_golden_report("block")
+}
+
+fn expect_golden_sheet(name: Str, sheet: Str) {
+  scenarios.run(main, autostart: false, files: golden, () => {
+    stdout = golden_text("{name}.out")
+    expect run_command("{name}.json {name}.csv --csv {sheet}") == CommandResult { stdout }
+  })
+}
+
+test "a heater is paid for while a pour waits in its forms, and not in a wrap" with scenarios {
+  expect_golden_sheet("heated", "costs")
+}
+
+test "a protected pour stays covered until it would have 500 psi before it froze" with scenarios {
+  expect_golden_sheet("slow_curb", "hours")
+}
+
+test "--csv hours runs through the bare hour" with scenarios {
+  scenarios.run(main, autostart: false, files: golden, () => {
+    sheet = run_command("wraps.json wraps.csv --csv hours").stdout
+    lines = sheet.lines()
+    expect lines.size == 1 + 168 + 24
+    expect lines[168].starts_with("Pier,2027-01-18 07:00,")
+  })
+}
+
+test "wraps on an unprotected pour are bad input" with scenarios {
+  scenarios.run(main, autostart: false, files: golden, () => {
+    write_file("bad", golden_text("wraps.json").replace(`"protect": true`, `"wraps": ["R-5"]`))
+    expect run_command("bad wraps.csv")
+      == refusal(`bad: "pours[0]": wraps can only be listed if protect is true`)
+  })
+}

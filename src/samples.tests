@@ -85,5 +85,6 @@ pub fn wall() -> Pour {
     mixes: none,
     blankets: none,
     heaters: none,
+    wraps: none,
   }
 }

@@ -285,8 +285,11 @@ test "a choice that's stopped by frost, or by too weak a mix, brings no warning 
 
 // The heated wall is bared on the 6th. The untreated one is ready on the 7th, which leaves no week
 // in a forecast that ends on the 13th. So the warning turns on what a fourth day of rent costs.
-test "a choice with no safe week pays rent only through the day that it's ruled out" {
-  pour = Pour { ..wall(), thickness_in: 6, protect: true, blankets: some(["none"]) }
+// But a heated wall in a wrap is ruled out on the 7th too, and has freed its forms the day before.
+test "a choice with no safe week pays rent only until it's ruled out, or released into a wrap" {
+  may_wrap = each(false, true)
+  wraps: job.Choices? = if may_wrap { none } else { some(["none"]) }
+  pour = Pour { ..wall(), thickness_in: 6, protect: true, blankets: some(["none"]), wraps }
   rental = job.Rental { covers_sq_ft: 1000, rent_per_day: 0, setup: 100 }
   heater = job.Heater { ..burner(), fuel_per_hour: 0, rental: format.Flat(rental) }
   rent_per_day: Price = each(99.99, 100)
@@ -300,7 +303,7 @@ test "a choice with no safe week pays rent only through the day that it's ruled 
   outcomes = planned.sets[0].comparisons[0].options.map(option => option.1)
   expect outcomes[0] is :refused(:no_safe_week(hour)) and calendar.date_of(hour) == january(7)
   expect planned.sums.total == rent_per_day * 3 + 100
-  expect warns_of_cost(planned) == (rent_per_day < 100)
+  expect warns_of_cost(planned) == (may_wrap or rent_per_day < 100)
 }
 
 // There's time to leave either wall untreated, but not both.
