@@ -177,19 +177,10 @@ fn column_by_trying_all(site: Site, job: Job, booked: Rotation) -> (List<Text>, 
   (rows + ruled_out, options[best].0)
 }
 
-test "at any prices, the report's choices and its Job column are what trying everything finds" (
-  pours: [PricedPour; 3],
-  costs: [Cost; 7],
-  spells: [Spell; 6],
-  move_hours: Delay,
-  has_weekends: Bool,
-) {
-  set_time_limit(120s)
-  crew = if has_weekends { Crew { days: [:mon, :tue, :wed, :thu, :fri] } } else { Crew {} }
-  site = Site { forecast: forecast_of(spells), crew }
-  drawn = priced_job(pours, costs, move_hours * 4, crew)
+fn expect_report_as_by_trying_all(drawn: Job, spells: [Spell]) {
+  site = Site { forecast: forecast_of(spells), crew: drawn.crew }
   var booked = Rotation(site, drawn.forms[0]), columns = List<List<Text>>()
-  for _ in pours {
+  for _ in drawn.pours {
     (column, extended) = column_by_trying_all(site, drawn, booked) else {
       expect plan.Plan(drawn, site.forecast) fails NoPlan { .. }
       return
@@ -203,6 +194,18 @@ test "at any prices, the report's choices and its Job column are what trying eve
   expect job_columns(report.text(planned)) == columns
   expect planned.sets[0].rotation.bookings == booked.bookings
   expect planned.sums == booked.sums()
+}
+
+test "at any prices, the report's choices and its Job column are what trying everything finds" (
+  pours: [PricedPour; 3],
+  costs: [Cost; 7],
+  spells: [Spell; 6],
+  move_hours: Delay,
+  has_weekends: Bool,
+) {
+  set_time_limit(120s)
+  crew = if has_weekends { Crew { days: [:mon, :tue, :wed, :thu, :fri] } } else { Crew {} }
+  expect_report_as_by_trying_all(priced_job(pours, costs, move_hours * 4, crew), spells)
 }
 
 // The job's plan for each length of forecast that has one, shortest first.
@@ -266,6 +269,86 @@ test "a set is warned just when some choice runs out of forecast, and rent leave
       rent < planned.sums.total and is_any_stopped_by_the_end(site, drawn, Rotation(site, forms))
     expect warns_of_cost(planned) == is_deserved
   }
+}
+
+type PourIndex = Int where 0 <= it <= 1
+
+// Two pours, of which one at least is protected.
+data ProtectedJob {
+  pours: [PricedPour; 2],
+  wraps: [Allowed; 2],
+  unprotected: PourIndex?,
+  costs: [Cost; 7],
+  has_weekends: Bool,
+}
+
+fn ProtectedJob.job(self) -> Job {
+  var crew = Crew { strips_from: 7, strips_until: 15 }
+  if @has_weekends { crew.days = [:mon, :tue, :wed, :thu, :fri] }
+  var drawn = priced_job(@pours, @costs, 0, crew)
+  for index in 0..2 {
+    if @unprotected == index { continue }
+    edit pour = drawn.pours[index]
+    pour.protect = true
+    pour.wraps = @wraps[index].among("none", "quilt")
+
+    // This can cool within the forecast.
+    if @pours[index].drawn.is_thick { pour.thickness_in = 16 }
+  }
+
+  drawn
+}
+
+test "with protected pours too, the report's choices are what trying everything finds" (
+  drawn: ProtectedJob,
+  spells: [Spell; 9],
+) {
+  set_time_limit(120s)
+  expect_report_as_by_trying_all(drawn.job(), spells)
+}
+
+// For each sequence of treatments that the forecast's end stops, the last day of rent that counts.
+fn last_days_of_stopped_choices(site: Site, job: Job, booked: Rotation) -> List<calendar.Day> {
+  var days = List<calendar.Day>()
+  pour = job.pours.get(booked.bookings.size) else return days
+  for treatment in job.treatments_for(pour) {
+    var extended = copy booked
+    extended.book(site, pour, treatment) catch Refusal(refusal) {
+      if refusal is :after_forecast | :still_in_forms { days.push(site.forecast.last_day) }
+      if refusal is :no_safe_week(hour) { days.push(calendar.day_of(hour)) }
+      continue
+    }
+
+    days += last_days_of_stopped_choices(site, job, extended)
+  }
+
+  days
+}
+
+test "protected pours get the warning of cost by its rule, and without it no total falls" (
+  drawn: ProtectedJob,
+  spells: [Spell; 9],
+) {
+  set_time_limit(120s)
+  protected = drawn.job()
+  (plans, forms) = (plans_by_length(protected, spells), protected.forms[0])
+  for index, planned in plans {
+    first_day = calendar.day_of(planned.sets[0].rotation.bookings[0].placed)
+    stops = last_days_of_stopped_choices(planned.site, protected, Rotation(planned.site, forms))
+    expect warns_of_cost(planned)
+      == stops.any(day => forms.rent_per_day * (day - first_day + 1) < planned.sums.total)
+    expect warns_of_cost(planned)
+      or plans[index..].all(longer => longer.sums.total >= planned.sums.total)
+  }
+}
+
+test "a choice that passes its gap brings no warning of cost" {
+  pour = Pour { ..wall(), shape: :deck, max_gap_f: 15.0, protect: true }
+  dear = job.PricedMix { ..untreated().mix, extra_per_yard: 1 }
+  free_rent = job_of([pour], FormSet { ..panels(), rent_per_day: 0 })
+  planned = plan.Plan(Job { ..free_rent, mixes: [dear] }, steady(55.0))
+  expect planned.sets[0].comparisons[0].options[0].1 == :refused(:passes_gap)
+  expect planned.sums.total > 0 and not warns_of_cost(planned)
 }
 
 test "a choice that's stopped by frost, or by too weak a mix, brings no warning of cost" {
@@ -344,6 +427,27 @@ test "a tie goes to the earlier release, and then to the first listed" {
   }
 
   expect cheapest(site, tied, forms).rotation.bookings[0].treatment.mix.name == "hot"
+}
+
+test "a tie between wraps goes to the earlier release, then to none, then to the first listed" {
+  (inches, expected) = each((6, "none"), (24, "thick"))
+  free = format.Flat(job.Rental { covers_sq_ft: 1, rent_per_day: 0 })
+  blankets = [
+    job.Blanket { name: "thick", r_value: 5.0, rental: free },
+    job.Blanket { name: "thin", r_value: 2.0, rental: free },
+  ]
+
+  forms = FormSet { ..panels(), rent_per_day: 0 }
+  pour = Pour {
+    ..wall(),
+    thickness_in: job.Inches(inches),
+    protect: true,
+    blankets: some(["none"]),
+    wraps: some(["thin", "thick", "none"]),
+  }
+
+  planned = plan.Plan(Job { ..job_of([pour], forms), blankets }, steady(40.0))
+  expect planned.sets[0].rotation.bookings[0].treatment.wrap_name() == expected
 }
 
 test "the pour that can't be done is named, with each treatment's reason" {
