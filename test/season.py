@@ -16,7 +16,7 @@ RENTS = {"walls": Decimal("385.17"), "decks": Decimal("612.49")}
 MOVE_HOURS = 16
 
 
-def write_inputs():
+def write_inputs(protect):
     rng = random.Random(1)
     with open("weather.csv", "w") as file:
         file.write("date,low_f,high_f,wind_mph\n")
@@ -41,6 +41,7 @@ def write_inputs():
             "placed_f": 60,
             "required_psi": rng.choice([1500, 2000, 3000]),
             "max_gap_f": rng.choice([20, 35]),
+            "protect": protect,
         }
         for number in range(POURS)
     ]
@@ -56,27 +57,40 @@ def sheet(name):
     return list(csv.DictReader(result.stdout.splitlines()))
 
 
-pours = write_inputs()
-costs = sheet("costs")
-last_hours = {row["pour"]: row for row in sheet("hours")}
+def audit_pours(pours, costs):
+    hours = sheet("hours")
+    for pour in pours:
+        [row] = [row for row in costs if row["pour"] == pour["name"]]
+        covered = {hour["time"]: hour for hour in hours if hour["pour"] == pour["name"]}
+        at_release = covered[row["released"]]
+        assert int(at_release["weakest_psi"]) >= pour["required_psi"], at_release
+        assert float(at_release["gap_f"]) <= pour["max_gap_f"], at_release
+        assert list(covered)[-1] == row["bare" if pour["protect"] else "released"], row
+        parts = [Decimal(row[name]) for name in ("form_rent", "heating", "blankets", "mix_extra")]
+        assert sum(parts) == Decimal(row["total"]), row
+        if pour["protect"]:
+            for hour in covered.values():
+                assert float(hour["gap_f"]) <= pour["max_gap_f"], hour
+                assert float(hour["coldest_f"]) >= 32 or int(hour["weakest_psi"]) >= 500, hour
 
-for pour in pours:
-    last = last_hours[pour["name"]]
-    assert int(last["weakest_psi"]) >= pour["required_psi"], last
-    assert float(last["gap_f"]) <= pour["max_gap_f"], last
 
-for row in costs:
-    assert row["released"] == last_hours[row["pour"]]["time"], row
-    parts = [Decimal(row[column]) for column in ("form_rent", "heating", "blankets", "mix_extra")]
-    assert sum(parts) == Decimal(row["total"]), row
+def audit_forms(pours, costs):
+    for forms, rent in RENTS.items():
+        rows = [row for row in costs if row["forms"] == forms]
+        assert [row["pour"] for row in rows] == [p["name"] for p in pours if p["forms"] == forms]
+        placed = [datetime.fromisoformat(row["placed"]) for row in rows]
+        released = [datetime.fromisoformat(row["released"]) for row in rows]
+        assert all(moment.weekday() < 5 for moment in placed + released)
+        for freed, filled in zip(released, placed[1:]):
+            assert freed + timedelta(hours=MOVE_HOURS) <= filled, (freed, filled)
+        days = (released[-1].date() - placed[0].date()).days + 1
+        assert sum(Decimal(row["form_rent"]) for row in rows) == rent * days, forms
 
-for forms, rent in RENTS.items():
-    rows = [row for row in costs if row["forms"] == forms]
-    assert [row["pour"] for row in rows] == [p["name"] for p in pours if p["forms"] == forms]
-    placed = [datetime.fromisoformat(row["placed"]) for row in rows]
-    released = [datetime.fromisoformat(row["released"]) for row in rows]
-    assert all(moment.weekday() < 5 for moment in placed + released)
-    for freed, filled in zip(released, placed[1:]):
-        assert freed + timedelta(hours=MOVE_HOURS) <= filled, (freed, filled)
-    days = (released[-1].date() - placed[0].date()).days + 1
-    assert sum(Decimal(row["form_rent"]) for row in rows) == rent * days, forms
+
+for protect, total in [(False, "105157.23"), (True, "125433.99")]:
+    pours = write_inputs(protect)
+    costs = sheet("costs")
+    audit_pours(pours, costs)
+    audit_forms(pours, costs)
+    if POURS == 40:  # The owner gave this season's totals.
+        assert sum(Decimal(row["total"]) for row in costs) == Decimal(total)
