@@ -46,6 +46,22 @@ test "a wrap that can't come off with a week to spare is ruled out, and names it
   expect wrapped(20.0, wall(), r_value, crew) fails Refusal.no_safe_week(release.hour)
 }
 
+// The cold front of the 10th would open the gap under the wrap.
+test "a forecast with no week left rules a wrap out before later harm can" {
+  (pour, forms) = (Pour { ..wall(), max_gap_f: 15.0, protect: true }, panels())
+  treatment = Treatment { ..untreated(), wrap: Blanket { ..quilt(), r_value: 0.5 } }
+  (setup, days) = (Setup { pour, forms, treatment }, each(9, 20))
+  forecast = Forecast(List.filled_by(days, day => {
+    air_f = if day < 6 { 65.0 } else { -60.0 }
+    DailyWeather { date: january(4 + day), low_f: air_f, high_f: air_f, wind_mph: 10.0 }
+  }))
+
+  site = Site { forecast, crew: Crew {} }
+  release = cure.release(site, setup, january_at(4, 8))
+  refusal: Refusal = if days == 9 { :no_safe_week(release.hour) } else { :passes_gap }
+  expect bare(site, setup, release) fails refusal
+}
+
 // The rest is a plain model of the rules for a protected pour. Of the code, it uses only the step
 // of one hour.
 fn harm_to(section: Section, setup: Setup) -> Refusal? {
