@@ -88,7 +88,7 @@ pub fn is_frost_damaged(section: Section, properties: Mix) -> Bool {
 pub fn Setup.fresh_section(self) -> Section { Section(F64(@pour.thickness_in), @pour.placed_f) }
 
 // With no wrap to go into, a protected pour has only its forms to wait in.
-pub fn Setup.waits_in_forms(self) -> Bool { @pour.protect and @treatment.wrap is none }
+fn Setup.waits_in_forms(self) -> Bool { @pour.protect and @treatment.wrap is none }
 
 // A heater can't cool, or give more than its full fire.
 fn warming(heater: Heater, outside_f: F64) -> F64 {
@@ -171,8 +171,15 @@ pub fn Setup.is_safe_to_bare(self, forecast: Forecast, bare: Stripped) -> Bool {
   properties = @treatment.properties()
   var section = copy bare.section
   for start in bare.hour..bare.hour + hours_watched_bare {
+    invariant identical(section, bare.state_at(forecast, properties, 0.0, start))
+    invariant every hour in bare.hour + 1..=start {
+      is_unharmed(bare.state_at(forecast, properties, 0.0, hour), properties, @pour)
+    }
+
     stripped.advance(edit section, properties, forecast.air_at(start), no_cover)
+    prove identical(section, bare.state_at(forecast, properties, 0.0, start + 1))
     if is_frost_damaged(section, properties) or not is_gap_acceptable(section, @pour) {
+      prove not is_unharmed(bare.state_at(forecast, properties, 0.0, start + 1), properties, @pour)
       return false
     }
   }
@@ -191,8 +198,9 @@ spec fn Setup.is_ready(self, site: Site, placed: Int, hour: Int) -> Bool {
 
 pub spec fn Setup.may_release(self, site: Site, placed: Int, hour: Int) -> Bool {
   if not @is_ready(site, placed, hour) { return false }
+  if not @pour.protect or @treatment.wrap is not none { return true }
   section = @state_at(site.forecast, placed, hour)
-  not @waits_in_forms() or @has_safe_week(site.forecast, Stripped { hour, section })
+  @has_safe_week(site.forecast, Stripped { hour, section })
 }
 
 pub spec fn Setup.must_stay(self, site: Site, placed: Int, through: Int) -> Bool {
@@ -217,7 +225,8 @@ spec fn Setup.deserves(self, refusal: Refusal, site: Site, placed: Int) -> Bool 
     :before_forecast => placed < site.forecast.first_hour()
     :after_forecast => false
     :still_in_forms => @must_stay(site, placed, last_hour)
-    :no_safe_week(hour) => @waits_in_forms()
+    :no_safe_week(hour) => @pour.protect
+      and @treatment.wrap is none
       and @is_ready(site, placed, hour)
       and hour + 168 > last_hour
       and @must_stay(site, placed, hour - 1)
@@ -279,6 +288,7 @@ pub fn release(site: Site, setup: Setup, placed: Hour) -> Release {
   for start in placed..site.forecast.last_hour() {
     invariant identical(section, setup.state_at(site.forecast, placed, start))
     invariant setup.escapes_frost(site.forecast, placed, start)
+    invariant not setup.pour.protect or setup.keeps_its_gap(site.forecast, placed, start)
     invariant setup.must_stay(site, placed, start)
 
     degree_hours += setup.advance(edit section, site.forecast, start)

@@ -38,6 +38,13 @@ pub fn in_forms(forecast: Forecast, forms: FormSet, booking: Booking) -> List<Sn
 
 // Each hour from placing through the bare hour.
 pub fn covered(forecast: Forecast, forms: FormSet, booking: Booking) -> List<Snapshot> {
+  claim if booking.placed <= booking.release.hour {
+    every index, snapshot in result {
+      snapshot.hour == booking.placed + index
+        and identical(snapshot.section, booking.course_at(forecast, forms, snapshot.hour))
+    }
+  }
+
   formed = in_forms(forecast, forms, booking)
   wrap = booking.treatment.wrap else return formed
   (mix, hours) = (booking.treatment.properties(), booking.bare.hour - booking.release.hour)

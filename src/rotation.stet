@@ -37,7 +37,12 @@ pub type Rotation {
   claim every booking in @bookings {
     booking.setup(@forms).escapes_frost(@site.forecast, booking.placed, booking.release.hour)
   }
-  // Forms come off at the first hour that the concrete is ready and the crew is there.
+  // From placing until a week after its bare hour, a protected pour comes to no harm.
+  claim every booking in @bookings {
+    not booking.pour.protect or booking.is_never_harmed(@site.forecast, @forms)
+  }
+  // Forms come off at the first hour that the concrete is ready and the crew is there, and for a
+  // protected pour with no wrap, that it's safe to bare.
   claim every booking in @bookings {
     booking.setup(@forms).may_release(@site, booking.placed, booking.release.hour)
       and booking.setup(@forms).must_stay(@site, booking.placed, booking.release.hour - 1)
@@ -84,6 +89,64 @@ pub fn Booking.setup(self, forms: FormSet) -> Setup {
 
 pub spec fn Booking.state_at(self, forecast: Forecast, forms: FormSet, hour: Int) -> Section {
   @setup(forms).state_at(forecast, @placed, hour)
+}
+
+// The pour at any hour: in its forms, then in any wrap, and then bare.
+pub spec fn Booking.course_at(self, forecast: Forecast, forms: FormSet, hour: Int) -> Section {
+  if hour <= @release.hour { return @state_at(forecast, forms, hour) }
+  if hour <= @bare.hour {
+    return wrapping.state_at(forecast, @setup(forms), @release, hour)
+  }
+
+  @bare.state_at(forecast, @treatment.properties(), 0.0, hour)
+}
+
+spec fn Booking.is_never_harmed(self, forecast: Forecast, forms: FormSet) -> Bool {
+  @bare.hour + 168 <= forecast.last_hour() and every hour in @placed..=@bare.hour + 168 {
+    cure.is_unharmed(@course_at(forecast, forms, hour), @treatment.properties(), @pour)
+  }
+}
+
+// Each part of a protected pour's course was checked as it was stepped.
+proof fn protection_holds(booking: Booking, site: Site, forms: FormSet) {
+  require booking.pour.protect, booking.records_its_cure(site, forms)
+  require booking.setup(forms).escapes_frost(site.forecast, booking.placed, booking.release.hour)
+  require booking.setup(forms).keeps_its_gap(site.forecast, booking.placed, booking.release.hour)
+  require booking.setup(forms).may_release(site, booking.placed, booking.release.hour)
+  require wrapping.is_bared_at(site, booking.setup(forms), booking.release, booking.bare)
+  require wrapping.escapes_harm(
+    site.forecast,
+    booking.setup(forms),
+    booking.release,
+    booking.bare.hour,
+  )
+
+  claim booking.is_never_harmed(site.forecast, forms)
+
+  prove booking.setup(forms).has_safe_week(site.forecast, booking.bare)
+  prove every hour in booking.placed..=booking.release.hour {
+    cure.is_unharmed(
+      booking.course_at(site.forecast, forms, hour),
+      booking.treatment.properties(),
+      booking.pour,
+    )
+  }
+
+  prove every hour in booking.release.hour + 1..=booking.bare.hour {
+    cure.is_unharmed(
+      booking.course_at(site.forecast, forms, hour),
+      booking.treatment.properties(),
+      booking.pour,
+    )
+  }
+
+  prove every hour in booking.bare.hour + 1..=booking.bare.hour + 168 {
+    cure.is_unharmed(
+      booking.course_at(site.forecast, forms, hour),
+      booking.treatment.properties(),
+      booking.pour,
+    )
+  }
 }
 
 pub spec fn Booking.records_its_cure(self, site: Site, forms: FormSet) -> Bool {
@@ -185,7 +248,7 @@ pub fn Rotation.book(edit self, site: Site, pour: Pour, treatment: Treatment) {
   bare = wrapping.bare(site, setup, release)
   used = usage(freed, placed, release.hour, bare.hour, release.fuel_hours)
   charges = bill.for_pour(pour, @forms, treatment, used)
-  @bookings.push(Booking {
+  booking = Booking {
     pour,
     treatment,
     placed,
@@ -193,7 +256,13 @@ pub fn Rotation.book(edit self, site: Site, pour: Pour, treatment: Treatment) {
     bare,
     rent_days: used.rent_days,
     bill: charges,
-  })
+  }
+
+  prove if pour.protect { booking.is_never_harmed(site.forecast, @forms) } by {
+    protection_holds(booking, site, @forms)
+  }
+
+  @bookings.push(booking)
 }
 
 // A pour is placed at its own hour, on the first working day that it and the forms are both ready.

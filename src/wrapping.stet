@@ -7,7 +7,8 @@ import ./weather { Forecast }
 // What this pour has become by `hour`, if it has been in its wrap since its release.
 pub spec fn state_at(forecast: Forecast, setup: Setup, release: Release, hour: Int) -> Section {
   wrap_r: F64 = setup.treatment.wrap?.r_value else 0.0
-  release.stripped().state_at(forecast, setup.treatment.properties(), wrap_r, hour)
+  wrapped = Stripped { hour: release.hour, section: release.section }
+  wrapped.state_at(forecast, setup.treatment.properties(), wrap_r, hour)
 }
 
 pub spec fn escapes_harm(forecast: Forecast, setup: Setup, release: Release, through: Int) -> Bool {
