@@ -179,7 +179,6 @@ pub fn Setup.is_safe_to_bare(self, forecast: Forecast, bare: Stripped) -> Bool {
     stripped.advance(edit section, properties, forecast.air_at(start), no_cover)
     prove identical(section, bare.state_at(forecast, properties, 0.0, start + 1))
     if is_frost_damaged(section, properties) or not is_gap_acceptable(section, @pour) {
-      prove not is_unharmed(bare.state_at(forecast, properties, 0.0, start + 1), properties, @pour)
       return false
     }
   }

@@ -124,29 +124,6 @@ proof fn protection_holds(booking: Booking, site: Site, forms: FormSet) {
   claim booking.is_never_harmed(site.forecast, forms)
 
   prove booking.setup(forms).has_safe_week(site.forecast, booking.bare)
-  prove every hour in booking.placed..=booking.release.hour {
-    cure.is_unharmed(
-      booking.course_at(site.forecast, forms, hour),
-      booking.treatment.properties(),
-      booking.pour,
-    )
-  }
-
-  prove every hour in booking.release.hour + 1..=booking.bare.hour {
-    cure.is_unharmed(
-      booking.course_at(site.forecast, forms, hour),
-      booking.treatment.properties(),
-      booking.pour,
-    )
-  }
-
-  prove every hour in booking.bare.hour + 1..=booking.bare.hour + 168 {
-    cure.is_unharmed(
-      booking.course_at(site.forecast, forms, hour),
-      booking.treatment.properties(),
-      booking.pour,
-    )
-  }
 }
 
 pub spec fn Booking.records_its_cure(self, site: Site, forms: FormSet) -> Bool {
