@@ -33,18 +33,11 @@ None.
   24 hours, whatever the clocks do.
 - A treatment is ruled out if any layer falls below 32 F in its forms or wrap before it has 500 psi,
   as in ACI 306.
-- Only a pour with `"protect": true` may have a wrap, which is one of the job's blankets. `wraps` on
-  any other pour is bad input, even if it lists only `none`.
-- A pour's bare hour is when its wrap comes off, or its release if it has none.
-- It's safe to bare a pour at an hour if the forecast has the next 168 hours, and, left bare, at
-  each of them it's within its gap and doesn't freeze with under 500 psi.
-- A protected pour with no wrap keeps its forms, blanket and heater until the first hour that allows
-  release and is safe to bare.
-- A wrapped pour is released as if it weren't protected. Both faces then have only the wrap's
-  R-value, in the wind, until the first later hour that the crew can strip and it's safe to bare.
+- `wraps` on an unprotected pour is bad input, even if it lists only `none`.
 - A protected pour's treatment is ruled out by the earliest of these, or within one hour, the first:
-  frost, too wide a gap in its forms or wrap, and having no safe bare week. It has none if it would
-  be bared if safe but fewer than 168 hours remain, or it's still wrapped when the forecast ends.
+  frost, too wide a gap in its forms or wrap, and having no safe bare week.
+- A protected pour that reaches the forecast's end in its forms, with no chance of release in the
+  last week, "is still in its forms when the forecast ends".
 - A pour never waits for better weather, or changes places with another. To hold one back, move its
   `earliest` date.
 - Concrete is placed only on working days. `move_hours` are hours on the clock, worked or not.
@@ -55,9 +48,7 @@ None.
   no pours costs nothing.
 - Blankets and heaters stay from placing to release, and are rented for each calendar day of that.
   Each pour rents its own, and the supply has no limit.
-- A wrap is priced like a blanket, for each calendar day from release through the bare hour, and is
-  in the Blankets cost. If it's the blanket that was on the forms, it's one rental from placing,
-  with one setup. If it's another, both are paid for on the day of release.
+- If the wrap isn't the blanket that was on the forms, both are paid for on the day of release.
 - Each of a pour's two faces takes whole blankets. Heaters are counted by the area of one face.
 - A heater's enclosure stops the wind. Fuel goes by the share of `max_rise_f` that's needed, and
   each heater's is rounded up to whole hours at full fire, ignoring a millionth of an hour.
@@ -67,14 +58,10 @@ None.
 - A pour's warnings tell, in this order, of concrete above 160 F in its forms, of too wide a gap in
   them, of too wide a gap or frost in the week after release, and of a forecast too short to check
   that week. With `--csv` they go to standard error.
-- A protected pour is only warned of 160 F, which is watched through its bare hour.
 - A short forecast may raise the cost, which brings a warning and not a refusal. A set's warning
   comes once, right after those of its pours. A set with no pours never gets it.
-- For that warning, a choice with no safe bare week is stopped by the forecast's end. Its rent counts
-  only through the day that the pour was released, if wrapped, or else ruled out.
-- If any pour is protected, every pour's tables, row of costs and reasons show the wrap and the bare
-  hour. The hourly sheet runs through the bare hour. The report's strength and gap are at release.
+- If any pour is protected, every ruled-out treatment names its wrap, even when there's no plan.
 - If any pour can't be done, no plan is printed. An unknown field in the job is an error.
 - The search is exact, however long it takes. A real job has about 40 pours with eight treatments
-  each.
+  each, or 16 if protected.
 - The sheets are plain UTF-8, with no byte-order mark, and don't mark a name like `1-2` as text.

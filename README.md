@@ -50,6 +50,30 @@ directly may garble an accented name, or take a pour named `1-2` for a date.
 It exits with 0 for a plan, 1 if some pour can't be done (and says why for each treatment), 2 for
 bad input, and 3 if the output couldn't be written.
 
+## Protecting a pour
+
+The cheapest plan often strips hot concrete into cold air, and only warns of it. Give a pour
+`"protect": true` to price keeping it covered until it's *safe to bare*: the forecast has the next
+168 hours, and, left bare, at each of them it's within its gap and doesn't freeze with under 500
+psi. Its treatments then have a fourth choice, the wrap, which is `none` or one of the job's
+blankets.
+- With no wrap, its forms, blanket and heater stay, and are paid for, until the first hour that it
+  could be released and is safe to bare.
+- With a wrap, it's released as usual, and the forms move on. The heater goes, and both faces have
+  only the wrap's R-value, in the wind. The wrap comes off at the first later hour that the crew can
+  strip and it's safe to bare.
+
+A pour's *bare hour* is when its wrap comes off, or its release if it has none. A wrap is priced
+like a blanket, for each calendar day from release through the bare hour, and is in the Blankets
+cost. If it's the blanket that was on the forms, it's one rental from placing, with one setup.
+
+A protected pour's treatment is also ruled out if it freezes in its wrap with under 500 psi, `passes
+its gap while covered` by forms or wrap, or `has no safe bare week in the forecast`. The last means
+that fewer than 168 hours remain when it would be bared if safe, or it's still wrapped at the end.
+
+If any pour is protected, the report and the sheet of costs show every pour's wrap and bare hour.
+The hourly sheet runs through the bare hour. The report's strength and gap are those at release.
+
 ## Warnings
 
 Warnings end the report, or go to standard error with `--csv`. They never change the plan.
@@ -57,14 +81,17 @@ Warnings end the report, or go to standard error with `--csv`. They never change
 A pour gets a warning if it passes 160 F, or its limit on the gap, while in its forms. It's then
 watched, bare, for the 168 hours after release, and the warnings give its widest gap, if that's over
 the limit, and its first frost with under 500 psi. **Later days aren't watched.** If the forecast
-has fewer than those 168 hours, the pour's last warning says so.
+has fewer than those 168 hours, the pour's last warning says so. A protected pour can only be warned
+of 160 F, which is watched through its bare hour.
 
 A slow, cheap treatment is ruled out if it can't finish within the forecast. So a set of forms gets
 the warning `a longer forecast may allow a cheaper plan` when both of these are true:
 - The forecast's end stops some choice of treatments for its pours, even one that the report doesn't
-  show. A choice that's stopped first by frost, or by too weak a mix, doesn't count.
+  show. Having no safe bare week counts. Being stopped first by frost, by the gap or by too weak a
+  mix doesn't.
 - The set's rent alone, from its first placing through the forecast's last day, is less than the
-  total of its pours in the plan.
+  total of its pours in the plan. For a choice with no safe bare week, that rent only runs through
+  the day that the pour was released, if wrapped, or else ruled out.
 
 If no set has that warning, adding days to the forecast's end won't lower the job's total.
 
@@ -73,8 +100,9 @@ If no set has that warning, adding days to the forecast's end won't lower the jo
 **The weather** is a CSV file with `date`, `low_f`, `high_f` and `wind_mph`, and a row for every
 day from the first pour to the last release. It covers the hours from the first day's low, at 05:00,
 to the last day's high, at 15:00, so an earlier pour or a later release needs one more row. Enter a
-week of weather past the last release too, so that the bare concrete can be watched. Past the real
-forecast, enter seasonal averages.
+week of weather past the last release too, so that the bare concrete can be watched. A protected pour
+must have a week past its bare hour, which may be a month after its release. Past the real forecast,
+enter seasonal averages.
 
 **The job** is a JSON file like [examples/job.json](examples/job.json). Prices are dollars and
 cents, and temperatures are Fahrenheit. A field with a default may be left out, and so may
@@ -89,8 +117,10 @@ cents, and temperatures are Fahrenheit. A field with a default may be left out, 
 | | `thickness_in`, `area_sq_ft` | | The area is that of one face, in whole square feet. |
 | | `placed_f` | | The fresh concrete's temperature |
 | | `required_psi` | | The strength that the weakest layer needs for release |
-| | `max_gap_f` | 35 | The widest gap between core and surface at release |
+| | `max_gap_f` | 35 | The widest gap between core and surface at release, or at any hour if it's protected |
+| | `protect` | false | Whether to keep it covered until it's safe to bare |
 | | `mixes`, `blankets`, `heaters` | any | Lists of the names that it may use. `"none"` is going without. To price a choice that's already made, list only that. |
+| | `wraps` | any | Likewise, the blankets that it may be wrapped in. Only a protected pour may have this. |
 | `forms` | `rent_per_day` | | For the whole set |
 | | `r_value` | | About 0.9 for 3/4-inch plywood, and 0 for steel |
 | | `move_hours` | 0 | From a release until the set can be filled again |
@@ -123,29 +153,34 @@ others. The model hasn't been compared with measurements from real pours.
 
 Proved, for every plan:
 - Every pour is in it exactly once, on its own set of forms, in the order listed, and with a mix,
-  blanket and heater that it may use.
+  blanket, heater and wrap that it may use. Only a protected pour is wrapped.
 - The state recorded at a release is the one that the model gives that pour, stepped hour by hour
   from its placing. In it, every layer has the required strength, and no two layers differ by more
   than the allowed gap.
 - At no whole hour from placing through release is a layer below 32 F with under 500 psi.
 - Each pour is placed on the first working day that it and its forms are ready, and released at the
-  first hour that strength, the gap and the crew allow.
+  first hour that strength, the gap and the crew allow, and, if it's protected and has no wrap, that
+  it's safe to bare. A wrap comes off at the first later hour that the crew can strip and it's safe.
+- At every whole hour from placing until 168 hours after its bare hour, a protected pour is within
+  its gap, and has no layer below 32 F with under 500 psi. The forecast has all of those hours.
 - A set's pours never overlap, and it has its time to move between them.
 - A set's rent is its daily rate times the calendar days from its first pour to its last release.
 - Blankets and heaters cost their prices for whole units and the pour's calendar days, plus the
-  recorded hours of fuel. A mix's extra cost is its price for the volume, to the nearest cent.
+  recorded hours of fuel. A wrap costs the same for its own days, or extends the rental of the same
+  blanket. A mix's extra cost is its price for the volume, to the nearest cent.
 - Each total is the sum of its four costs, and the job's total is that of its pours, to the cent.
-- No other choice of mixes, blankets and heaters that finishes within the forecast is cheaper, with
-  each pour placed and released as above. A longer forecast may allow a cheaper plan. If the command
-  says that no treatment works, then no choice gets through all the pours within the forecast.
+- No other choice of mixes, blankets, heaters and wraps that works within the forecast is cheaper,
+  with each pour placed, released and bared as above. A longer forecast may allow a cheaper plan. If
+  the command says that no treatment works, then no choice gets through all the pours within the
+  forecast.
 - No hour outside the forecast is used.
-- If a pour has no warning, the forecast has all 168 hours after its release. Left bare, at each of
-  them it's within its gap, and has no layer below 32 F with under 500 psi.
+- If a pour has no warning, the forecast has all 168 hours after its bare hour. Left bare, at each
+  of them it's within its gap, and has no layer below 32 F with under 500 psi.
 
 The proofs take these as they're written, so they're only tested:
-- The model's step of one hour: what each face is exposed to, and the heat and age that result.
-  It's compared with exact solutions, a finer solver and figures worked by hand, and tried at the
-  extremes of the input.
+- The model's step of one hour: what each face is exposed to, in forms, in a wrap or bare, and the
+  heat and age that result. It's compared with exact solutions, a finer solver and figures worked by
+  hand, and tried at the extremes of the input.
 - The strength at each age, against lab curves of any shape, and the hours of fuel that are burned.
 - The air at each hour, from the daily lows and highs, and that it never depends on a day that
   wasn't entered.
@@ -158,8 +193,12 @@ tested too:
 - The "Job" column, and which of two equally cheap plans is chosen. Both are compared with trying
   every combination, on small jobs with generated prices and weather.
 - Which sets get the warning about a longer forecast, and that without it, more days never lower the
-  total. Such jobs are planned with every length of forecast up to 18 days, to check both.
-- That each of a pour's warnings is deserved, and has the right figure and hour.
+  total. Such jobs are planned with every length of forecast up to 18 days, or 27 with protected
+  pours, to check both.
+- Which reason is given for a treatment that has several. Protected pours are compared with a plain
+  model of their rules, in generated weather.
+- That each of a pour's warnings is deserved, and has the right figure and hour, and that a
+  protected pour is only warned of 160 F.
 - The other rows of options, which pour is blamed when there's no plan, and printing.
 - That the search finishes. It checks at run time that its passes agree, and stops if they don't.
 
@@ -170,3 +209,7 @@ On four cores, with two sets of forms and eight treatments for each pour, 40 pou
 seconds and 200 about 25. The time grows with the pours on a set, their treatments and the days of
 weather. With one set and 27 treatments, 50 pours take about 15 seconds with 200 days of weather and
 a minute with two years, and 100 pours take over two minutes.
+
+With every pour protected, and so 16 treatments each, those 40 pours take about 15 seconds, and 80
+about a minute. A crew that can strip at any hour doubles that, and a second blanket doubles it
+again.
