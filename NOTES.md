@@ -7,7 +7,8 @@ None.
 1. Forms never come off until the weakest layer has the required strength.
 2. Forms never come off while the gap between core and surface is over the limit.
 3. One set of forms never serves two pours at once.
-4. Rent is charged in whole days: every day that a set is held, and no day twice.
+4. Rent is charged in whole days: every day that a set is held, and no day twice. It isn't held
+   while it's at the yard.
 5. Costs total to the cent.
 6. No plan lets fresh concrete freeze in its forms or wrap, or relies on weather that wasn't
    forecast.
@@ -20,6 +21,9 @@ None.
     the job's total.
 12. At every hour from placing until a week after its bare hour, a protected pour is within its gap,
     and doesn't freeze with under 500 psi.
+13. Giving a set a `round_trip` never raises the job's total.
+14. Each row of FORM RENT is its days times the daily rate, plus its trip, and the rows add up to
+    the job's rent, to the cent.
 
 ## Other rules
 - The gap is the warmest layer less the coldest, so it also counts a surface that's warmer than the
@@ -42,10 +46,14 @@ None.
   `earliest` date.
 - Concrete is placed only on working days. `move_hours` are hours on the clock, worked or not.
 - A whole day is a calendar day, or any part of one, and not a period of 24 hours.
-- Idle forms pay rent: a set is held from its first pour to its last release. One that goes back to
-  the yard in between can be entered as two sets.
-- A day of rent that two pours share goes to the earlier, and idle days go to the later. A set with
-  no pours costs nothing.
+- A set is held from its first pour to its last release, except while it's at the yard.
+- A pour's idle days are the calendar days after its set's previous release and before its placing,
+  whatever `move_hours` is. If their rent is more than the set's `round_trip`, the set goes back, and
+  the pour's Rent has that price in their place. A trip delays nothing, and doesn't wait for a wrap.
+- FORM RENT has a row for each stretch that a set is on rent. It has a `Trip` column if any set has a
+  `round_trip`, even one with no pours.
+- A day of rent that two pours share goes to the earlier, and idle days or a trip go to the later. A
+  set with no pours costs nothing.
 - Blankets and heaters stay from placing to release, and are rented for each calendar day of that.
   Each pour rents its own, and the supply has no limit.
 - If the wrap isn't the blanket that was on the forms, both are paid for on the day of release.
