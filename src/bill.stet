@@ -5,11 +5,13 @@ pub type WholeDays = Int where it >= 0
 
 // A set of forms may be on rent for more days than a pour is in it, and blankets and heaters
 // aren't. A wrap is on for the last of the `curing_days`, and for `days_after_release` more.
+// There's a `trip` if the forms came back from the yard for this pour.
 pub data Usage {
   rent_days: WholeDays,
   curing_days: WholeDays,
   fuel_hours: WholeHours,
   days_after_release: WholeDays = 0,
+  trip: Price? = none,
 }
 
 // An amount doesn't fit in 64 bits.
@@ -74,13 +76,16 @@ spec fn cents_to_cover(cover: Blanket?, pour: Pour, days: Int) -> Int {
 }
 
 pub fn for_pour(pour: Pour, forms: FormSet, treatment: Treatment, usage: Usage) -> Bill {
-  claim if succeeds { result.form_rent == forms.rent_per_day * usage.rent_days }
+  claim if succeeds {
+    result.form_rent == forms.rent_per_day * usage.rent_days + (usage.trip else 0)
+  }
+
   claim if succeeds {
     result.prices(pour, treatment, usage.curing_days, usage.days_after_release, usage.fuel_hours)
   }
 
   Bill(
-    times(forms.rent_per_day, usage.rent_days),
+    add(times(forms.rent_per_day, usage.rent_days), usage.trip else 0),
     if treatment.heater is some(heater) { heating_cost(heater, pour, usage) } else { 0 },
     covering_cost(treatment, pour, usage),
     mix_cost(treatment.mix.extra_per_yard, pour),

@@ -20,6 +20,11 @@ test "an untreated pour costs only its rent" {
   expect for_pour(wall(), panels(), untreated(), usage).columns() == "500.05 0.00 0.00 0.00 500.05"
 }
 
+test "a trip is part of the rent" {
+  expect for_pour(wall(), panels(), untreated(), Usage { ..usage, trip: 90.5 }).columns()
+    == "590.55 0.00 0.00 0.00 590.55"
+}
+
 // A heater costs 50 + 3 x 30 + 17 x 1.11 = 158.87, and a blanket 4 + 3 x 2.25 = 10.75.
 test "heaters and blankets are rented whole" {
   expect fully_treated(900).columns() == "500.05 158.87 64.50 333.33 1056.75"

@@ -21,6 +21,7 @@ pub data FormSet {
   rent_per_day: Price,
   r_value: RValue,
   move_hours: WholeHours = 0,  // to strip, clean and set up again
+  round_trip: Price? = none,   // for the yard to fetch the set and bring it again
 }
 
 // The prices of one blanket or one heater. `setup` is paid at each pour that uses it.

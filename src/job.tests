@@ -47,6 +47,7 @@ test "a mistake in the job is named" {
     (`"forms": "deck tables"`, `"forms": "x"`, `pour "Roof deck": x isn't among the forms`),
     (`["standard"]`, "[]", `"pours[2].mixes": must have at least one name`),
     ("385.00", "-385.00", `"forms[0].rent_per_day": can't be negative`),
+    ("385.00", `385.00, "round_trip": -1`, `"forms[0].round_trip": can't be negative`),
     ("4.25", "4.255", `"blankets[0].rent_per_day": must have at most 2 digits after the point`),
     (
       `"setup": 9`,
@@ -84,7 +85,7 @@ test "a field that's left out has the default that README.md gives" {
   mix = job.mixes[0].properties.value
   expect (job.pours[0].hour, job.pours[0].max_gap_f) == (8, 35.0)
   expect not job.pours[0].protect
-  expect job.forms[0].move_hours == 0
+  expect job.forms[0].move_hours == 0 and job.forms[0].round_trip is none
   expect job.mixes[0].extra_per_yard == 0 and job.blankets[0].rental.value.setup == 0
   expect [mix.lab_f, mix.set_hours, mix.heat_btu_per_lb, mix.half_heat_hours, mix.activation_k]
     == [73.0, 6.0, 170.0, 20.0, 5000.0]

@@ -263,3 +263,15 @@ test "wraps on an unprotected pour are bad input" with scenarios {
       == refusal(`bad: "pours[0]": wraps can only be listed if protect is true`)
   })
 }
+
+test "a set goes back if its trip is a cent under the idle rent, and not if equal" with scenarios {
+  expect_golden_sheet("equal_trip", "costs")
+}
+
+test "a trip counts when the plan is chosen" with scenarios {
+  expect_golden_sheet("sent_or_kept", "costs")
+}
+
+test "days spent moving the forms are idle too, and a trip delays nothing" with scenarios {
+  expect_golden_sheet("moving_trip", "costs")
+}

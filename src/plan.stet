@@ -17,9 +17,7 @@ pub type Plan {
   // The job's total is that of every pour, to the cent.
   claim @sums.total == @sets.sum(set => set.rotation.bookings.sum(booking => booking.bill.total))
   // Its rent is what the yard would charge for all the sets.
-  claim @sums.form_rent.units == @sets.sum(set => {
-    set.rotation.forms.rent_per_day.units * rotation.days_held(set.rotation.bookings)
-  })
+  claim @sums.form_rent.units == @sets.sum(set => set.rotation.rent_due())
 
 pub fn Plan.new(job: Job, take forecast: Forecast) -> Plan {
   proved require job.gives_each_pour_a_set()

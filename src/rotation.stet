@@ -15,6 +15,7 @@ pub data Booking {
   release: Release,
   bare: Stripped,
   rent_days: WholeDays,
+  trip: Price?,  // if the set came back from the yard for this pour
   bill: Bill,
 }
 
@@ -67,17 +68,21 @@ pub type Rotation {
     attempt(@site, @forms, booking.pour, booking.treatment, freed_by(@bookings[..index]))
       == (booking.release.hour, booking.bill.total)
   }
+  // The set goes back to the yard just when that costs less than a pour's idle days would.
+  claim every index, booking in @bookings {
+    booking.trip == trip_due(@forms, idle_days(freed_by(@bookings[..index]), booking.placed))
+  }
   // The days charged are exactly the calendar days for which the set is held.
   claim @bookings.sum(booking => booking.rent_days) == days_held(@bookings)
   claim every booking in @bookings {
-    booking.bill.form_rent == @forms.rent_per_day * booking.rent_days
+    booking.bill.form_rent == @forms.rent_per_day * booking.rent_days + (booking.trip else 0)
   }
   // Blankets, heaters and wraps are charged for the calendar days of their own pour.
   claim every booking in @bookings {
     booking.bill.prices(
       booking.pour,
       booking.treatment,
-      days_held([booking]),
+      days_spanned([booking]),
       booking.bare.hour.floor_div(24) - booking.release.hour.floor_div(24),
       booking.release.fuel_hours,
     )
@@ -132,9 +137,35 @@ pub spec fn Booking.records_its_cure(self, site: Site, forms: FormSet) -> Bool {
     and identical(@release.section, @state_at(site.forecast, forms, @release.hour))
 }
 
-pub spec fn days_held(bookings: [Booking]) -> Int {
+// From the first placing through the last release.
+pub spec fn days_spanned(bookings: [Booking]) -> Int {
   if bookings.size == 0 { return 0 }
   bookings[bookings.size - 1].release.hour.floor_div(24) - bookings[0].placed.floor_div(24) + 1
+}
+
+spec fn idle_days(freed: Hour?, placed: Hour) -> Int {
+  released = freed else return 0
+  max(placed.floor_div(24) - released.floor_div(24) - 1, 0)
+}
+
+spec fn trip_due(forms: FormSet, days_idle: Int) -> Price? {
+  price = try forms.round_trip
+  if forms.rent_per_day.units * days_idle > price.units { price } else { none }
+}
+
+spec fn days_at_yard(bookings: [Booking]) -> Int {
+  last = bookings.last() else return 0
+  earlier = bookings[..bookings.size - 1]
+  days_at_yard(earlier)
+    + if last.trip is none { 0 } else { idle_days(freed_by(earlier), last.placed) }
+}
+
+spec fn days_held(bookings: [Booking]) -> Int { days_spanned(bookings) - days_at_yard(bookings) }
+
+// What the yard would charge for the set, in cents.
+pub spec fn Rotation.rent_due(self) -> Int {
+  @forms.rent_per_day.units * days_held(@bookings)
+    + @bookings.sum(booking => (booking.trip else 0).units)
 }
 
 pub spec fn freed_by(bookings: [Booking]) -> Hour? { bookings.last()?.release.hour }
@@ -173,15 +204,13 @@ pub fn Rotation.sums(self) -> Bill {
   claim if succeeds { result.total == @bookings.sum(booking => booking.bill.total) }
 
   // However the days are split among the pours, the rent is what the yard would charge.
-  claim if succeeds {
-    result.form_rent == @forms.rent_per_day * days_held(@bookings)
-  }
+  claim if succeeds { result.form_rent.units == @rent_due() }
 
   proof sum_scaled(
     @bookings,
     @forms.rent_per_day.units,
     booking => booking.rent_days,
-    booking => booking.bill.form_rent.units,
+    booking => booking.bill.form_rent.units - (booking.trip else 0).units,
   )
   bill.sum(@bookings.map(booking => booking.bill))
 }
@@ -199,7 +228,7 @@ pub fn attempt(
   setup = Setup { pour, forms, treatment }
   release = cure.release(site, setup, placed) catch _ { return none }
   bare = wrapping.bare(site, setup, release) catch _ { return none }
-  used = usage(freed, placed, release.hour, bare.hour, release.fuel_hours)
+  used = usage(forms, freed, placed, release.hour, bare.hour, release.fuel_hours)
   charges = bill.for_pour(pour, forms, treatment, used) catch _ { return none }
   (release.hour, charges.total)
 }
@@ -223,7 +252,7 @@ pub fn Rotation.book(edit self, site: Site, pour: Pour, treatment: Treatment) {
   setup = Setup { pour, forms: @forms, treatment }
   release = cure.release(site, setup, placed)
   bare = wrapping.bare(site, setup, release)
-  used = usage(freed, placed, release.hour, bare.hour, release.fuel_hours)
+  used = usage(@forms, freed, placed, release.hour, bare.hour, release.fuel_hours)
   charges = bill.for_pour(pour, @forms, treatment, used)
   booking = Booking {
     pour,
@@ -232,6 +261,7 @@ pub fn Rotation.book(edit self, site: Site, pour: Pour, treatment: Treatment) {
     release,
     bare,
     rent_days: used.rent_days,
+    trip: used.trip,
     bill: charges,
   }
 
@@ -262,9 +292,20 @@ pub fn placing_hour(site: Site, forms: FormSet, pour: Pour, freed: Hour?) -> Hou
   fail Refusal.after_forecast
 }
 
+// The price of sending the set back between two pours, if that's less than its idle days' rent.
+fn trip_between(forms: FormSet, freed: Hour?, placed: Hour) -> Price? {
+  price = try forms.round_trip
+  days_between = day_of(placed) - day_of(try freed) - 1
+
+  // This may be too large for a Price, which mustn't refuse a job that will never pay it.
+  idle_cents = i128(forms.rent_per_day.units) * days_between
+  if idle_cents > price.units { price } else { none }
+}
+
 // The previous pour paid through the day that it freed the forms, so this one pays from the next,
-// including any days that the set stood waiting.
+// including any days that the set stood waiting. After a trip, it pays from its own placing.
 pub fn usage(
+  forms: FormSet,
   freed: Hour?,
   placed: Hour,
   released: Hour,
@@ -273,11 +314,18 @@ pub fn usage(
 ) -> Usage {
   require (freed else placed) <= placed <= released <= bare
 
-  paid_through: Int = if freed is some(hour) { day_of(hour) } else { day_of(placed) - 1 }
+  trip = trip_between(forms, freed, placed)
+  first_day: Int = if trip is none and freed is some(hour) {
+    day_of(hour) + 1
+  } else {
+    day_of(placed)
+  }
+
   Usage {
-    rent_days: day_of(released) - paid_through,
+    rent_days: day_of(released) - first_day + 1,
     curing_days: day_of(released) - day_of(placed) + 1,
     fuel_hours,
     days_after_release: day_of(bare) - day_of(released),
+    trip,
   }
 }

@@ -326,7 +326,7 @@ fn Stage.outcomes(self, freed: Hour?) -> List<Outcome> {
   List.filled_by(trials.size, index => match trials[index] {
     :refused(refusal) => Outcome.refused(refusal)
     :released(hour, bare, fuel_hours) => {
-      usage = rotation.usage(freed, placed, hour, bare, fuel_hours)
+      usage = rotation.usage(@forms, freed, placed, hour, bare, fuel_hours)
       Outcome.works(@quote(hour, bare, bill.for_pour(@pour, @forms, @treatments[index], usage)))
     }
   })
