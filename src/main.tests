@@ -275,3 +275,23 @@ test "a trip counts when the plan is chosen" with scenarios {
 test "days spent moving the forms are idle too, and a trip delays nothing" with scenarios {
   expect_golden_sheet("moving_trip", "costs")
 }
+
+test "FORM RENT has a row for each stretch on rent, with the trip before it" with scenarios {
+  expect_golden_report(each("two_walls", "free_trip"))
+}
+
+test "a trip doesn't wait for a wrap, and a set with no round_trip shows 0.00" with scenarios {
+  expect_golden_report("wrapped_trip")
+}
+
+test "FORM RENT shows trips even if none is taken" with scenarios {
+  expect_golden_report("dear_trip")
+}
+
+test "FORM RENT shows trips even if only a set with no pours has a round_trip" with scenarios {
+  with_tool(() => {
+    write_file("job", lab_job.replace(`"spare"`, `"spare", "round_trip": 0`))
+    printed = run_command("job weather").stdout
+    expect printed.contains("Per day  Trip      Rent\n") and not printed.contains("spare")
+  })
+}

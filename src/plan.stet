@@ -11,6 +11,7 @@ pub type Plan {
   pub readonly sets: List<Solution>,
   pub readonly sums: Bill,
   pub readonly has_protected_pour: Bool,
+  pub readonly has_round_trip: Bool,  // on any set, even one with no pours
 }
   // Every set was cured in this weather, by this crew.
   claim every set in @sets { identical(set.rotation.site, @site) }
@@ -81,7 +82,8 @@ pub fn Plan.new(job: Job, take forecast: Forecast) -> Plan {
   }
 
   sums = bill.sum(sets.map(set => set.rotation.sums()))
-  Plan { site, sets, sums, has_protected_pour: job.has_protected_pour() }
+  has_round_trip = job.forms.any(forms => forms.round_trip is not none)
+  Plan { site, sets, sums, has_protected_pour: job.has_protected_pour(), has_round_trip }
 }
 
 spec fn set_names(sets: [Solution]) -> [Text] { sets.map(set => set.rotation.forms.name) }

@@ -1,5 +1,6 @@
 // Lays a plan out as tables for people to read.
 import printf
+import time { Date }
 import unicode { Align }
 import ./bill { Bill }
 import ./calendar { Hour }
@@ -142,17 +143,21 @@ fn release_dates(plan: Plan) -> Text {
 }
 
 fn form_rent(plan: Plan) -> Text {
-  var rows: List<List<Text>> = [["Forms", "From", "Through", "Days", "Per day", "Rent"]]
+  var headings: List<Text> = ["Forms", "From", "Through", "Days", "Per day"]
+  if plan.has_round_trip { headings.push("Trip") }
+  var rows: List<List<Text>> = [headings + ["Rent"]]
   for set in plan.sets {
-    (forms, bookings) = (set.rotation.forms, set.rotation.bookings)
-    rows.push([
-      forms.name,
-      "{calendar.date_of(bookings[0].placed)}",
-      "{calendar.date_of(bookings[bookings.size - 1].release.hour)}",
-      "{bookings.sum(booking => booking.rent_days)}",
-      dollars(forms.rent_per_day),
-      dollars(set.rotation.sums().form_rent),
-    ])
+    for stretch in set.rotation.stretches() {
+      var cells: List<Text> = [
+        set.rotation.forms.name,
+        "{Date.from_day_number(stretch.first_day)}",
+        "{Date.from_day_number(stretch.last_day)}",
+        "{stretch.days}",
+        dollars(set.rotation.forms.rent_per_day),
+      ]
+      if plan.has_round_trip { cells.push(dollars(stretch.trip)) }
+      rows.push(cells + [dollars(stretch.rent)])
+    }
   }
 
   titled_table("FORM RENT ($)", 3, rows)

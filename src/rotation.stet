@@ -19,6 +19,9 @@ pub data Booking {
   bill: Bill,
 }
 
+// A run of days that a set is on rent. Its `rent` includes the `trip` that came before it, if any.
+pub data Stretch { first_day: Day, last_day: Day, days: WholeDays, trip: Price, rent: Price }
+
 pub type Rotation {
   pub readonly site: ProofOnly<Site>,
   pub readonly forms: FormSet,
@@ -213,6 +216,34 @@ pub fn Rotation.sums(self) -> Bill {
     booking => booking.bill.form_rent.units - (booking.trip else 0).units,
   )
   bill.sum(@bookings.map(booking => booking.bill))
+}
+
+// Earliest first. Each trip to the yard ends one stretch and starts another.
+pub fn Rotation.stretches(self) -> List<Stretch> {
+  claim if succeeds {
+    every stretch in result {
+      stretch.days == stretch.last_day - stretch.first_day + 1
+        and stretch.rent == @forms.rent_per_day * stretch.days + stretch.trip
+    }
+  }
+
+  claim if succeeds { result.sum(stretch => stretch.rent.units) == @rent_due() }
+
+  var stretches = List<Stretch>()
+  for index, booking in @bookings {
+    if index == 0 or booking.trip is not none {
+      day = day_of(booking.placed)
+      trip = booking.trip else 0
+      stretches.push(Stretch { first_day: day, last_day: day, days: 0, trip, rent: 0 })
+    }
+
+    edit stretch = stretches[stretches.size - 1]
+    stretch.last_day = day_of(booking.release.hour)
+    stretch.days += booking.rent_days
+    stretch.rent = bill.add(stretch.rent, booking.bill.form_rent)
+  }
+
+  stretches
 }
 
 // The hour of release and the total that booking this pour would give, or none if it would fail.
