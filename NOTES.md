@@ -1,7 +1,11 @@
 # Notes
 
 ## Open questions
-None.
+- Should the warning about a longer forecast count trips? The owner asked that warnings keep their
+  rules, but that one assumes rent for every day, which breaks rule 11 once forms can go back. With
+  two walls four weeks apart, 31 days of weather gave $4,043.33 and no warning, and 32 gave
+  $3,980.00. So rule 11 was kept: a set is also warned if a choice that the forecast's end stops has
+  cost less by then, trips included, than the set's total. That adds no warning without a trip.
 
 ## Rules that must always hold
 1. Forms never come off until the weakest layer has the required strength.

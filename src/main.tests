@@ -295,3 +295,29 @@ test "FORM RENT shows trips even if only a set with no pours has a round_trip" w
     expect printed.contains("Per day  Trip      Rent\n") and not printed.contains("spare")
   })
 }
+
+// Rent for all 31 days would be 11,935.00. But the slow mix, which needs one more day of forecast,
+// has cost only 1,540.00 + 900.00 + 3 x 385.00 when that ends.
+test "a set is warned if a trip leaves a stopped choice room to be cheaper" with scenarios {
+  scenarios.run(main, autostart: false, files: golden, () => {
+    write_file("short", golden_text("two_walls.csv").cut_text("2027-04-01").0)
+    short = run_command("two_walls.json short").stdout
+    expect short.contains("  4,043.33\n")
+    expect short.ends_with("panels: a longer forecast may allow a cheaper plan\n")
+
+    write_file("longer", golden_text("two_walls.csv").cut_text("2027-04-02").0)
+    longer = run_command("two_walls.json longer").stdout
+    expect longer.contains("  3,980.00\n") and not longer.contains("cheaper")
+  })
+}
+
+// At this price, the second wall's fast mix costs just the 385.00 that the slow one's third day
+// does.
+test "a set with a trip isn't warned if a stopped choice has already cost as much" with scenarios {
+  (extra, is_warned) = each(("3.85", false), ("3.86", true))
+  scenarios.run(main, autostart: false, files: golden, () => {
+    write_file("job", golden_text("two_walls.json").replace("18.75", extra).replace("1200", "2700"))
+    write_file("short", golden_text("two_walls.csv").cut_text("2027-04-01").0)
+    expect run_command("job short").stdout.contains("cheaper") == is_warned
+  })
+}

@@ -25,8 +25,13 @@ pub data Comparison { options: List<(Treatment, Outcome)>, chosen: Size, least: 
 
 // There's a comparison for each of the rotation's bookings. If the forecast's end stopped any
 // choices of treatments, even ones that are in no comparison, each of them would hold the forms
-// until `cut_short_at` at least.
-pub data Solution { rotation: Rotation, comparisons: List<Comparison>, cut_short_at: Hour? }
+// until `cut_short_at` at least, and cost `cut_short_cost` at least, if that can be counted.
+pub data Solution {
+  rotation: Rotation,
+  comparisons: List<Comparison>,
+  cut_short_at: Hour?,
+  cut_short_cost: Price?,
+}
 
 // No choice of treatments gets this pour out of its forms. The refusals are those for the earliest
 // that the forms could be free. `has_protected_pour` is about the whole job.
@@ -151,13 +156,15 @@ fn Stage.run_trials(edit self, freed: Hour?) {
 
   if @trials.has(placed) { return }
   trials = parallel.map(@treatments, treatment => @trial(treatment, placed))
-  @cut_short_at.extend(trials.filter_map(trial => trial.cut_short_at(@site)))
+  @cut_short_at.extend(trials.filter_map(trial => {
+    if trial is :refused(refusal) { held_until(refusal, @site) } else { none }
+  }))
+
   @trials[placed] = trials
 }
 
-// If the forecast's end stopped this trial, the hour until which it's sure to hold the forms.
-fn Trial.cut_short_at(self, site: Site) -> Hour? {
-  :refused(refusal) = self else return none
+// If the forecast's end stopped a pour, the hour until which it's sure to hold the forms.
+fn held_until(refusal: Refusal, site: Site) -> Hour? {
   match refusal {
     :after_forecast | :still_in_forms => site.forecast.last_hour()
     :no_safe_week(in_forms_until) => in_forms_until
@@ -248,7 +255,13 @@ fn book_best(site: Site, job: Job, forms: FormSet, stages: [Stage]) -> Solution 
   claim if succeeds { is_cheapest(result.rotation, site, job, forms) }
 
   cut_short_at = stages.flat_map(stage => stage.cut_short_at).min()
-  var solution = Solution { rotation: Rotation(site, forms), comparisons: [], cut_short_at }
+  var solution = Solution {
+    rotation: Rotation(site, forms),
+    comparisons: [],
+    cut_short_at,
+    cut_short_cost: least_cost_cut_short(stages),
+  }
+
   spec var least: Price = 0
   for index, stage in stages {
     invariant identical(solution.rotation.pours(), job.pours_on(forms)[..index])
@@ -283,6 +296,41 @@ fn book_best(site: Site, job: Job, forms: FormSet, stages: [Stage]) -> Solution 
   }
 
   solution
+}
+
+// Of the choices that the forecast's end stops, the least that one has cost by then. A choice whose
+// cost is too large to count can't be cheaper than the plan, so it's passed over.
+fn least_cost_cut_short(stages: [Stage]) -> Price? {
+  var costs = List<Price>(), least_spent: Map<Hour?, Price> = Map.of_pairs([(none, 0)])
+  for stage in stages {
+    for freed, spent in replace(edit least_spent, Map()) {
+      for index, outcome in stage.outcomes(freed) {
+        charges = match outcome {
+          :works(quote) => quote.bill
+          :refused(refusal) => stage.bill_cut_short(index, freed, refusal) else continue
+        }
+
+        cost = bill.add(spent, charges.total) catch _ { continue }
+        if outcome is :works(quote) {
+          edit least = least_spent.get_or_insert(quote.released, cost)
+          least = min(least, cost)
+        } else {
+          costs.push(cost)
+        }
+      }
+    }
+  }
+
+  costs.min()
+}
+
+// If the forecast's end stopped this treatment, its bill until then, with no fuel. A pour that
+// wasn't placed is billed as if placed at the last hour, since no later placing costs less.
+fn Stage.bill_cut_short(self, index: Size, freed: Hour?, refusal: Refusal) -> Bill? {
+  until = try held_until(refusal, @site)
+  placed = rotation.placing_hour(@site, @forms, @pour, freed) catch _ { until }
+  usage = rotation.usage(@forms, freed, placed, until, until, 0)
+  bill.for_pour(@pour, @forms, @treatments[index], usage) catch _ { return none }
 }
 
 // Returns the best outcome's cost, release and index, which is also the order that they rank in.

@@ -342,6 +342,78 @@ test "protected pours get the warning of cost by its rule, and without it no tot
   }
 }
 
+// Three pours with days between them, on a set whose trip costs so many half days of its rent.
+data SpacedJob {
+  pours: [PricedPour; 3],
+  costs: [Cost; 7],
+  trip_half_days: Delay,
+  move_hours: Delay,
+  has_weekends: Bool,
+  protected: PourIndex?,
+}
+
+fn SpacedJob.job(self) -> Job {
+  var crew = Crew { strips_from: 7, strips_until: 15 }
+  if @has_weekends { crew.days = [:mon, :tue, :wed, :thu, :fri] }
+  var drawn = priced_job(@pours, @costs, @move_hours * 8, crew)
+  drawn.forms[0].round_trip = @costs[5].dollars * 5 * @trip_half_days
+  for index, priced in @pours {
+    edit pour = drawn.pours[index]
+    pour.earliest = january(4 + 5 * index + priced.drawn.delay / 2)
+    pour.protect = @protected == index
+    if pour.protect { pour.thickness_in = 6 }
+  }
+
+  drawn
+}
+
+// For each sequence of treatments that the forecast's end stops, the last day that it's sure to
+// hold the forms, and its cost through that day, with no fuel for the pour that's stopped.
+fn stopped_choices(site: Site, job: Job, booked: Rotation) -> List<(calendar.Day, Price)> {
+  var stops = List<(calendar.Day, Price)>()
+  pour = job.pours.get(booked.bookings.size) else return stops
+  (forms, freed, last_hour) = (booked.forms, booked.freed(), site.forecast.last_hour())
+  for treatment in job.treatments_for(pour) {
+    var extended = copy booked
+    extended.book(site, pour, treatment) catch Refusal(refusal) {
+      until = match refusal {
+        :after_forecast | :still_in_forms => last_hour
+        :no_safe_week(hour) => hour
+        else => continue
+      }
+
+      placed = rotation.placing_hour(site, forms, pour, freed) catch _ { last_hour }
+      usage = rotation.usage(forms, freed, placed, until, until, 0)
+      cost = booked.sums().total + bill.for_pour(pour, forms, treatment, usage).total
+      stops.push((calendar.day_of(until), cost))
+      continue
+    }
+
+    stops += stopped_choices(site, job, extended)
+  }
+
+  stops
+}
+
+test "with trips, a set gets the warning of cost by its rule, and without it no total falls" (
+  drawn: SpacedJob,
+  spells: [Spell; 8],
+) {
+  set_time_limit(120s)
+  spaced = drawn.job()
+  (plans, forms) = (plans_by_length(spaced, spells), spaced.forms[0])
+  for index, planned in plans {
+    total = planned.sums.total
+    expect warns_of_cost(planned) or plans[index..].all(longer => longer.sums.total >= total)
+
+    first_day = calendar.day_of(planned.sets[0].rotation.bookings[0].placed)
+    stops = stopped_choices(planned.site, spaced, Rotation(planned.site, forms))
+    expect warns_of_cost(planned) == stops.any(((day, cost)) => {
+      forms.rent_per_day * (day - first_day + 1) < total or cost < total
+    })
+  }
+}
+
 test "a choice that passes its gap brings no warning of cost" {
   pour = Pour { ..wall(), shape: :deck, max_gap_f: 15.0, protect: true }
   dear = job.PricedMix { ..untreated().mix, extra_per_yard: 1 }

@@ -85,12 +85,13 @@ fn worst_gap(snapshots: [Snapshot], pour: Pour) -> (F64, Hour)? {
 
 // A choice that the forecast's end stopped would pay rent through the day that it's known to hold
 // the forms. So it can only turn out cheaper if that rent is less than the plan's total for the
-// set.
+// set. A choice that sends the forms back pays less than that rent, so its own cost is tried too.
 pub fn may_get_cheaper(set: Solution) -> Bool {
   held_until = set.cut_short_at else return false
   days = calendar.day_of(held_until) - calendar.day_of(set.rotation.bookings[0].placed) + 1
 
   // This may be too large for a Price, which mustn't refuse a job that will never pay it.
   rent_cents = i128(set.rotation.forms.rent_per_day.units) * days
-  rent_cents < set.rotation.sums().total.units
+  total = set.rotation.sums().total
+  rent_cents < total.units or (set.cut_short_cost is some(cost) and cost < total)
 }
