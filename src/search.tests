@@ -367,6 +367,65 @@ fn SpacedJob.job(self) -> Job {
   drawn
 }
 
+test "with trips too, the report's choices are what trying everything finds" (
+  drawn: SpacedJob,
+  spells: [Spell; 8],
+) {
+  set_time_limit(120s)
+  expect_report_as_by_trying_all(drawn.job(), spells)
+}
+
+fn total_for(job: Job, spells: [Spell]) -> Price? {
+  some(plan.Plan(job, forecast_of(spells)).sums.total) catch NoPlan(_) { none }
+}
+
+test "a round trip never raises the total, or decides whether there's a plan" (
+  drawn: SpacedJob,
+  spells: [Spell; 8],
+) {
+  set_time_limit(120s)
+  var kept = drawn.job()
+  kept.forms[0].round_trip = none
+  (with_trip, without) = (total_for(drawn.job(), spells), total_for(kept, spells))
+  expect (with_trip is none) == (without is none)
+  if with_trip is some(sent) and without is some(held) { expect sent <= held }
+}
+
+// The rows of FORM RENT, worked out from the dates alone, by the ticket's words.
+fn rent_rows_by_dates(forms: FormSet, bookings: [Booking]) -> List<Text> {
+  var rows = List<Text>(), first = calendar.date_of(bookings[0].placed), trip: Price = 0
+  for index, booking in bookings {
+    last = calendar.date_of(booking.release.hour)
+    days = first.through(last).size
+    rent = forms.rent_per_day * days + trip
+    row = "{forms.name} {first} {last} {days} {forms.rent_per_day} {trip} {rent}"
+    next = bookings.get(index + 1) else return rows + [row]
+    placed = calendar.date_of(next.placed)
+    idle = last.through(placed).count(date => date != last and date != placed)
+    if forms.round_trip is some(price) and forms.rent_per_day * idle > price {
+      rows.push(row)
+      first = placed
+      trip = price
+    }
+  }
+
+  rows
+}
+
+test "FORM RENT has the rows that the dates give, and they add up to the job's rent" (
+  drawn: SpacedJob,
+  spells: [Spell; 8],
+) {
+  set_time_limit(120s)
+  planned = plan.Plan(drawn.job(), forecast_of(spells)) catch NoPlan(_) { return }
+  tables = report.text(planned).replace(",", "")
+  printed = tables.split_text("\n\n").first_where(text => text.starts_with("FORM RENT")) else ""
+  rows = printed.lines()[2..].map(line => line.words().list().join(" "))
+  expect rows == rent_rows_by_dates(drawn.job().forms[0], planned.sets[0].rotation.bookings)
+  expect rows.sum(row => row.cut_last(' ').1?.replace(".", "").to_int() else panic("no rent"))
+    == planned.sums.form_rent.units
+}
+
 // For each sequence of treatments that the forecast's end stops, the last day that it's sure to
 // hold the forms, and its cost through that day, with no fuel for the pour that's stopped.
 fn stopped_choices(site: Site, job: Job, booked: Rotation) -> List<(calendar.Day, Price)> {
@@ -412,6 +471,23 @@ test "with trips, a set gets the warning of cost by its rule, and without it no 
       forms.rent_per_day * (day - first_day + 1) < total or cost < total
     })
   }
+}
+
+// Generated prices seldom let a longer forecast lower the total after a trip. Here the shortest
+// always needs the heater, which costs more than the days that it saves.
+test "after a trip, every total that a longer forecast lowers has the warning" {
+  set_time_limit(120s)
+  (round_trip, protect, later_pours) = (each(0, 150), each(false, true), each(1, 2))
+  forms = FormSet { ..panels(), round_trip: job.Usd(round_trip) }
+  first = Pour { ..wall(), thickness_in: 6 }
+  later = List.filled(later_pours, Pour { ..first, earliest: january(18), protect })
+  rental = job.Rental { covers_sq_ft: 1000, rent_per_day: 0, setup: 400 }
+  heater = job.Heater { ..burner(), fuel_per_hour: 0, rental: format.Flat(rental) }
+  spaced = Job { ..job_of([first] + later, forms), blankets: [], heaters: [heater] }
+  plans = plans_by_length(spaced, List.filled(9, Spell.mild))
+  least = plans[plans.size - 1].sums.total
+  expect plans[0].sums.total > least
+  expect plans.all(planned => planned.sums.total == least or warns_of_cost(planned))
 }
 
 test "a choice that passes its gap brings no warning of cost" {
