@@ -75,11 +75,24 @@ pub type Rotation {
   claim every index, booking in @bookings {
     booking.trip == trip_due(@forms, idle_days(freed_by(@bookings[..index]), booking.placed))
   }
+  // A pour pays through its release, from its placing if the set has just come from the yard, and
+  // otherwise from the day after the previous release.
+  claim every index, booking in @bookings {
+    booking.rent_days
+      == if index == 0 or booking.trip is not none {
+        days_spanned([booking])
+      } else {
+        booking.release.hour.floor_div(24) - @bookings[index - 1].release.hour.floor_div(24)
+      }
+  }
   // The days charged are exactly the calendar days for which the set is held.
   claim @bookings.sum(booking => booking.rent_days) == days_held(@bookings)
   claim every booking in @bookings {
     booking.bill.form_rent == @forms.rent_per_day * booking.rent_days + (booking.trip else 0)
   }
+  // Trips never make the set dearer than keeping it on rent throughout.
+  claim @bookings.sum(booking => booking.bill.form_rent.units)
+    <= @forms.rent_per_day.units * days_spanned(@bookings)
   // Blankets, heaters and wraps are charged for the calendar days of their own pour.
   claim every booking in @bookings {
     booking.bill.prices(
@@ -218,29 +231,55 @@ pub fn Rotation.sums(self) -> Bill {
   bill.sum(@bookings.map(booking => booking.bill))
 }
 
+spec fn Stretch.adds_up(self, forms: FormSet) -> Bool {
+  @days == @last_day - @first_day + 1
+    and @rent.units == forms.rent_per_day.units * @days + @trip.units
+}
+
 // Earliest first. Each trip to the yard ends one stretch and starts another.
 pub fn Rotation.stretches(self) -> List<Stretch> {
   claim if succeeds {
-    every stretch in result {
-      stretch.days == stretch.last_day - stretch.first_day + 1
-        and stretch.rent == @forms.rent_per_day * stretch.days + stretch.trip
-    }
+    every stretch in result { stretch.adds_up(@forms) }
   }
 
   claim if succeeds { result.sum(stretch => stretch.rent.units) == @rent_due() }
 
+  proof sum_scaled(
+    @bookings,
+    @forms.rent_per_day.units,
+    booking => booking.rent_days,
+    booking => booking.bill.form_rent.units - (booking.trip else 0).units,
+  )
   var stretches = List<Stretch>()
   for index, booking in @bookings {
-    if index == 0 or booking.trip is not none {
-      day = day_of(booking.placed)
-      trip = booking.trip else 0
-      stretches.push(Stretch { first_day: day, last_day: day, days: 0, trip, rent: 0 })
+    invariant stretches.is_empty() == (index == 0)
+    invariant index == 0
+      or (stretches.last() is some(last)
+        and last.last_day == @bookings[index - 1].release.hour.floor_div(24))
+    invariant every stretch in stretches { stretch.adds_up(@forms) }
+    invariant stretches.sum(stretch => stretch.rent.units)
+      == @bookings[..index].sum(done => done.bill.form_rent.units)
+
+    var stretch = Stretch {
+      first_day: day_of(booking.placed),
+      last_day: day_of(booking.release.hour),
+      days: booking.rent_days,
+      trip: booking.trip else 0,
+      rent: booking.bill.form_rent,
     }
 
-    edit stretch = stretches[stretches.size - 1]
-    stretch.last_day = day_of(booking.release.hour)
-    stretch.days += booking.rent_days
-    stretch.rent = bill.add(stretch.rent, booking.bill.form_rent)
+    if booking.trip is none and stretches.pop() is some(so_far) {
+      prove so_far.adds_up(@forms)
+      stretch = Stretch {
+        ..so_far,
+        last_day: stretch.last_day,
+        days: so_far.days + stretch.days,
+        rent: bill.add(so_far.rent, stretch.rent),
+      }
+    }
+
+    prove stretch.adds_up(@forms)
+    stretches.push(stretch)
   }
 
   stretches
@@ -300,7 +339,21 @@ pub fn Rotation.book(edit self, site: Site, pour: Pour, treatment: Treatment) {
     protection_holds(booking, site, @forms)
   }
 
+  prove booking.trip == trip_due(@forms, idle_days(freed_by(@bookings), placed))
+  proof adds_no_more_than_its_days(@bookings, booking, @forms)
   @bookings.push(booking)
+}
+
+proof fn adds_no_more_than_its_days(earlier: [Booking], booking: Booking, forms: FormSet) {
+  require booking.trip == trip_due(forms, idle_days(freed_by(earlier), booking.placed))
+  require booking.rent_days == days_held(earlier + [booking]) - days_held(earlier)
+
+  claim forms.rent_per_day.units * (days_spanned(earlier) + booking.rent_days)
+      + (booking.trip else 0).units
+    <= forms.rent_per_day.units * days_spanned(earlier + [booking])
+
+  spec idle = if booking.trip is none { 0 } else { idle_days(freed_by(earlier), booking.placed) }
+  prove days_spanned(earlier + [booking]) == days_spanned(earlier) + booking.rent_days + idle
 }
 
 // A pour is placed at its own hour, on the first working day that it and the forms are both ready.
@@ -325,6 +378,8 @@ pub fn placing_hour(site: Site, forms: FormSet, pour: Pour, freed: Hour?) -> Hou
 
 // The price of sending the set back between two pours, if that's less than its idle days' rent.
 fn trip_between(forms: FormSet, freed: Hour?, placed: Hour) -> Price? {
+  claim result == trip_due(forms, idle_days(freed, placed))
+
   price = try forms.round_trip
   days_between = day_of(placed) - day_of(try freed) - 1
 
@@ -358,5 +413,23 @@ pub fn usage(
     fuel_hours,
     days_after_release: day_of(bare) - day_of(released),
     trip,
+  }
+}
+
+pub proof fn trip_never_costs_more(
+  site: Site,
+  forms: FormSet,
+  price: Price,
+  pour: Pour,
+  treatment: Treatment,
+  freed: Hour?,
+) {
+  require forms.round_trip is none
+
+  claim if attempt(site, forms, pour, treatment, freed) is some((released, kept)) {
+    attempt(site, FormSet { ..forms, round_trip: price }, pour, treatment, freed)
+        is some((hour, sent))
+      and hour == released
+      and sent <= kept
   }
 }
