@@ -308,6 +308,10 @@ pub fn Rotation.book(edit self, site: Site, pour: Pour, treatment: Treatment) {
   proved require identical(site, @site)
 
   claim identical(@site, old @site) and identical(@forms, old @forms)
+  claim if fails {
+    attempt(site, @forms, pour, treatment, freed_by(old @bookings)) is none
+  }
+
   claim if succeeds { identical(@pours(), (old self).pours() + [pour]) }
   claim if succeeds {
     @bookings.last() is some(booking)
@@ -416,6 +420,7 @@ pub fn usage(
   }
 }
 
+// A round trip changes no pour's release, and never raises its bill.
 pub proof fn trip_never_costs_more(
   site: Site,
   forms: FormSet,

@@ -4,7 +4,7 @@
 // be chosen one at a time. But later pours depend only on the hour at which the forms are freed. So
 // a forward pass finds each hour at which that can happen, a backward pass finds the least that
 // the remaining pours cost from there, and a last pass books the best treatments.
-part proofs/search
+part proofs/search, proofs/trips
 
 import parallel
 import ./bill { Bill }
