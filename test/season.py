@@ -11,6 +11,7 @@ from datetime import date, datetime, timedelta
 from decimal import Decimal
 
 POURS = int(sys.argv[1]) if len(sys.argv) > 1 else 40
+ROUND_TRIP = Decimal(sys.argv[2]) if len(sys.argv) > 2 else None
 START = date(2027, 11, 1)
 RENTS = {"walls": Decimal("385.17"), "decks": Decimal("612.49")}
 MOVE_HOURS = 16
@@ -30,6 +31,9 @@ def write_inputs(protect):
         {"name": name, "rent_per_day": float(rent), "r_value": 0.9, "move_hours": MOVE_HOURS}
         for name, rent in RENTS.items()
     ]
+    if ROUND_TRIP is not None:
+        for forms in job["forms"]:
+            forms["round_trip"] = float(ROUND_TRIP)
     job["pours"] = [
         {
             "name": f"pour {number}",
@@ -83,14 +87,27 @@ def audit_forms(pours, costs):
         assert all(moment.weekday() < 5 for moment in placed + released)
         for freed, filled in zip(released, placed[1:]):
             assert freed + timedelta(hours=MOVE_HOURS) <= filled, (freed, filled)
-        days = (released[-1].date() - placed[0].date()).days + 1
-        assert sum(Decimal(row["form_rent"]) for row in rows) == rent * days, forms
+        due = rent * ((released[-1].date() - placed[0].date()).days + 1)
+        if ROUND_TRIP is not None:
+            for freed, filled in zip(released, placed[1:]):
+                due -= max(rent * ((filled.date() - freed.date()).days - 1) - ROUND_TRIP, 0)
+        assert sum(Decimal(row["form_rent"]) for row in rows) == due, forms
 
 
-for protect, total in [(False, "105157.23"), (True, "125433.99")]:
+def audit_season(protect):
     pours = write_inputs(protect)
     costs = sheet("costs")
     audit_pours(pours, costs)
     audit_forms(pours, costs)
-    if POURS == 40:  # The owner gave this season's totals.
-        assert sum(Decimal(row["total"]) for row in costs) == Decimal(total)
+    return sum(Decimal(row["total"]) for row in costs)
+
+
+if ROUND_TRIP is None:
+    for protect, total in [(False, "105157.23"), (True, "125433.99")]:
+        cost = audit_season(protect)
+        if POURS == 40:  # The owner gave this season's totals.
+            assert cost == Decimal(total)
+else:
+    cost = audit_season(False)
+    if POURS == 40:
+        assert cost < Decimal("105157.23"), "no trip was taken"
