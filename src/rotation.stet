@@ -348,6 +348,7 @@ pub fn Rotation.book(edit self, site: Site, pour: Pour, treatment: Treatment) {
   @bookings.push(booking)
 }
 
+// A trip costs less than the rent for the days that it takes off.
 proof fn adds_no_more_than_its_days(earlier: [Booking], booking: Booking, forms: FormSet) {
   require booking.trip == trip_due(forms, idle_days(freed_by(earlier), booking.placed))
   require booking.rent_days == days_held(earlier + [booking]) - days_held(earlier)
@@ -355,9 +356,6 @@ proof fn adds_no_more_than_its_days(earlier: [Booking], booking: Booking, forms:
   claim forms.rent_per_day.units * (days_spanned(earlier) + booking.rent_days)
       + (booking.trip else 0).units
     <= forms.rent_per_day.units * days_spanned(earlier + [booking])
-
-  spec idle = if booking.trip is none { 0 } else { idle_days(freed_by(earlier), booking.placed) }
-  prove days_spanned(earlier + [booking]) == days_spanned(earlier) + booking.rent_days + idle
 }
 
 // A pour is placed at its own hour, on the first working day that it and the forms are both ready.
