@@ -51,11 +51,7 @@
 - Concrete is placed only on working days. `move_hours` are hours on the clock, worked or not.
 - A whole day is a calendar day, or any part of one, and not a period of 24 hours.
 - A set is held from its first pour to its last release, except while it's at the yard.
-- A pour's idle days are the calendar days after its set's previous release and before its placing,
-  whatever `move_hours` is. If their rent is more than the set's `round_trip`, the set goes back, and
-  the pour's Rent has that price in their place. A trip delays nothing, and doesn't wait for a wrap.
-- FORM RENT has a row for each stretch that a set is on rent. It has a `Trip` column if any set has a
-  `round_trip`, even one with no pours.
+- FORM RENT has its `Trip` column even if the only set with a `round_trip` has no pours.
 - A day of rent that two pours share goes to the earlier, and idle days or a trip go to the later. A
   set with no pours costs nothing.
 - Blankets and heaters stay from placing to release, and are rented for each calendar day of that.

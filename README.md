@@ -74,6 +74,22 @@ that fewer than 168 hours remain when it would be bared if safe, or it's still w
 If any pour is protected, the report and the sheet of costs show every pour's wrap and bare hour.
 The hourly sheet runs through the bare hour. The report's strength and gap are those at release.
 
+## Sending idle forms back
+
+Forms pay rent while they stand idle, unless their set has a `round_trip`: the yard's price to fetch
+it and bring it again. A pour's *idle days* are the calendar days after the day of its set's
+previous release, and before the day that it's placed, whatever `move_hours` is. If their rent is
+more than `round_trip`, the set goes back, and the pour pays that price in their place. If it's
+equal or less, the set stays. A trip delays nothing, and doesn't wait for a wrap to come off.
+
+The trip is part of the pour's Rent, and counts when the plan is chosen. Its Days leave out those at
+the yard. FORM RENT has a row for each stretch that a set is on rent, and a column for the trip
+before it if any set has a `round_trip`:
+
+    Forms   From        Through     Days  Per day    Trip      Rent
+    panels  2027-03-01  2027-03-04     4   385.00    0.00  1,540.00
+    panels  2027-03-29  2027-04-01     4   385.00  900.00  2,440.00
+
 ## Warnings
 
 Warnings end the report, or go to standard error with `--csv`. They never change the plan.
@@ -92,6 +108,11 @@ the warning `a longer forecast may allow a cheaper plan` when both of these are 
 - The set's rent alone, from its first placing through the forecast's last day, is less than the
   total of its pours in the plan. For a choice with no safe bare week, that rent only runs through
   the day that the pour was released, if wrapped, or else ruled out.
+
+A choice that sends the forms back pays less than that rent. So the set is also warned if a stopped
+choice has cost less than the set's total by that same day. That counts its earlier pours, and the
+stopped pour's bill so far, with any trip but no fuel. A pour that wasn't placed counts as placed on
+the forecast's last day.
 
 If no set has that warning, adding days to the forecast's end won't lower the job's total.
 
@@ -124,6 +145,7 @@ cents, and temperatures are Fahrenheit. A field with a default may be left out, 
 | `forms` | `rent_per_day` | | For the whole set |
 | | `r_value` | | About 0.9 for 3/4-inch plywood, and 0 for steel |
 | | `move_hours` | 0 | From a release until the set can be filled again |
+| | `round_trip` | stays on rent | The price of sending the set to the yard and back, which may be 0 |
 | `mixes` | `strength` | | The lab's results, as `days` and `psi`, youngest first |
 | | `cement_lb_per_yard` | | All cementitious material |
 | | `extra_per_yard` | 0 | The price above the base mix, for a cubic yard |
@@ -164,7 +186,13 @@ Proved, for every plan:
 - At every whole hour from placing until 168 hours after its bare hour, a protected pour is within
   its gap, and has no layer below 32 F with under 500 psi. The forecast has all of those hours.
 - A set's pours never overlap, and it has its time to move between them.
-- A set's rent is its daily rate times the calendar days from its first pour to its last release.
+- A set goes back to the yard just when its round trip costs less than a pour's idle days.
+- A set's rent is its daily rate times the calendar days from its first pour to its last release,
+  less those at the yard, plus its trips. That's never more than keeping it for all of those days.
+- Each stretch on rent costs its calendar days times the daily rate, plus its trip, and the
+  stretches add up to the job's rent, to the cent.
+- Giving a set a round trip never raises the total of its cheapest plan. With the same treatments,
+  each pour is released at the same hour, and costs no more.
 - Blankets and heaters cost their prices for whole units and the pour's calendar days, plus the
   recorded hours of fuel. A wrap costs the same for its own days, or extends the rental of the same
   blanket. A mix's extra cost is its price for the volume, to the nearest cent.
@@ -193,8 +221,10 @@ tested too:
 - The "Job" column, and which of two equally cheap plans is chosen. Both are compared with trying
   every combination, on small jobs with generated prices and weather.
 - Which sets get the warning about a longer forecast, and that without it, more days never lower the
-  total. Such jobs are planned with every length of forecast up to 18 days, or 27 with protected
-  pours, to check both.
+  total. Such jobs are planned with every length of forecast up to 18 days, 24 with trips, or 27
+  with protected pours, to check both.
+- That FORM RENT prints those stretches, in order, with a new row at each trip. It's compared with
+  rows worked out from the dates alone.
 - Which reason is given for a treatment that has several. Protected pours are compared with a plain
   model of their rules, in generated weather.
 - That each of a pour's warnings is deserved, and has the right figure and hour, and that a
