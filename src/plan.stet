@@ -81,7 +81,14 @@ pub fn Plan.new(job: Job, take forecast: Forecast) -> Plan {
     }
   }
 
-  sums = bill.sum(sets.map(set => set.rotation.sums()))
+  bills = sets.map(set => set.rotation.sums())
+
+  // Without this step, the job's total takes a long search to prove.
+  prove every index, set in sets {
+    bills[index].total == set.rotation.bookings.sum(booking => booking.bill.total)
+  }
+
+  sums = bill.sum(bills)
   has_round_trip = job.forms.any(forms => forms.round_trip is not none)
   Plan { site, sets, sums, has_protected_pour: job.has_protected_pour(), has_round_trip }
 }
