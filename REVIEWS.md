@@ -1,0 +1,51 @@
+# Reviews
+
+## 2027-01-08, at 6042d23 (after round trips)
+
+**No bug was found.**
+
+### What was tried
+- 3,275 generated jobs, against a separate model that follows the program's heat equations and
+  README.md's rules. They had up to five pours on two sets, with trips, wraps, holidays, odd hours,
+  ties at prices of 0, and 8 to 50 days of weather. Both agreed on which 2,167 had a plan, and on
+  every row and warning of those reports.
+- Taking the trips off those jobs never lowered a total. Nor did 70 days of weather, for the 1,638
+  that had no warning about a longer forecast.
+- About 80 odd inputs: fractions of a cent, huge amounts, nulls, repeated and misspelled fields,
+  odd dates, files cut short or doubled, other encodings and line ends, and names with formulas,
+  quotes or control characters. Each was read rightly or refused with a reason. A full disk exits 3.
+- A solver with 161 layers and steps of a minute, on walls stripped after two days. The model's gap
+  was at most 0.6 F under it at 12 inches, 2 F at 48 inches and 5.5 F at 240 inches.
+
+### For the owner to decide
+Each of these follows README.md or NOTES.md, but could hurt a user. Unless it says otherwise, the
+job is examples/job.json with no `crew` and one pour: a 600 sq ft wall on `wall panels`, from
+2027-01-11, in the `standard` mix, placed at 60 F and needing 1,500 psi. Figures for hours that the
+program doesn't print come from the separate model.
+
+1. **Concrete can pass 160 F with no warning, even if it's protected.** An 18-inch wall in `fast`,
+   placed at 80 F and needing 1,000 psi, in steady air at 85 F and 2 mph, is stripped at 15:00 that
+   day. Its core reaches 167 F three hours later. The week after is watched for the gap and frost,
+   but not for heat. Should it be?
+2. **Protection can choose a treatment that overheats.** A protected 60-inch wall in `fast`, placed
+   at 80 F, in 70 days at 70 F and 5 mph, is wrapped in R-5 and reaches 188.8 F. That's only a
+   warning, with exit 0. Should 160 F rule out a protected pour's treatment?
+3. **A cold snap more than a week after the bare hour goes unmentioned, though it's in the
+   forecast.** A protected 72-inch wall, in 20 days at 60 F and 5 mph and then 25 at 0 F and 20 mph,
+   is bared on 01-21. Its gap reaches 59 F on 01-31, against a limit of 35, and the pour has no
+   warning. Should thick pours be watched for longer?
+4. **The cheapest plan may strip an unprotected pour into harm, and exit 0 with a warning.** A
+   72-inch wall in `fast`, placed at 80 F and needing 1,000 psi, at 85 F and 5 mph, is stripped after
+   seven hours, and its gap then reaches 77.2 F. A 6-inch wall needing 300 psi, with a day at 50 F
+   and 5 mph and then 10 F and 15 mph, freezes five hours after release. With `--csv`, the sheet
+   shows neither.
+5. **A season of thick, protected pours takes minutes.** Forty protected walls of 72 or 96 inches, a
+   week apart on two sets, with the example's crew and 540 days of weather like test/season.py's,
+   took four minutes on four cores. With no `crew`, the run was stopped at four and a half. Forty of
+   6 to 48 inches, two days apart, took 22 seconds. NOTES.md accepts any time for an exact search.
+6. **"No treatment works" doesn't say that waiting would.** A 6-inch wall with no blanket or heater,
+   in two days of 0 to 10 F at 15 mph and then mild weather, gets exit 1. With `earliest` two days
+   later, it costs $1,155.00.
+7. **The open question in NOTES.md stands.** test/golden/two_walls.json, with its first 31 days of
+   weather, gets a warning about a longer forecast that the ticket's "warnings keep today's rules"
+   wouldn't give. The warning is true: the total falls from $4,043.33 to $3,980.00.
