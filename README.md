@@ -173,63 +173,74 @@ others. The model hasn't been compared with measurements from real pours.
 
 ## What's proved, and what's tested
 
-Proved, for every plan:
-- Every pour is in it exactly once, on its own set of forms, in the order listed, and with a mix,
-  blanket, heater and wrap that it may use. Only a protected pour is wrapped.
-- The state recorded at a release is the one that the model gives that pour, stepped hour by hour
-  from its placing. In it, every layer has the required strength, and no two layers differ by more
-  than the allowed gap.
-- At no whole hour from placing through release is a layer below 32 F with under 500 psi.
-- Each pour is placed on the first working day that it and its forms are ready, and released at the
-  first hour that strength, the gap and the crew allow, and, if it's protected and has no wrap, that
-  it's safe to bare. A wrap comes off at the first later hour that the crew can strip and it's safe.
-- At every whole hour from placing until 168 hours after its bare hour, a protected pour is within
-  its gap, and has no layer below 32 F with under 500 psi. The forecast has all of those hours.
+Strength, the gap and frost are those that the model gives, at each whole hour. Below, *frost* means
+a layer that's under 32 F before it has 500 psi.
+
+Proved of the concrete, in every plan:
+- At release, every layer has the required strength, and the gap is within the pour's limit.
+- No pour has frost in its forms.
+- A protected pour has no frost, and is within its gap, from placing until 168 hours after its bare
+  hour. The forecast has all of those hours.
+- If a pour has no warning, then left bare it has no frost, and is within its gap, for the 168 hours
+  after its bare hour. The forecast has all of those hours. It may still pass 160 F once it's bare.
+- No hour outside the forecast is used.
+
+Proved of the dates:
+- Every pour is in the plan exactly once, on its own set of forms, in the order listed, and with a
+  mix, blanket, heater and wrap that it may use. Only a protected pour is wrapped.
+- Each pour is placed on the first working day that it and its forms are ready.
+- It's released at the first hour that strength, the gap and the crew allow. A protected pour with
+  no wrap also waits until it's safe to bare.
+- A wrap comes off at the first hour after release that the crew can strip and it's safe to bare.
 - A set's pours never overlap, and it has its time to move between them.
-- A set goes back to the yard just when its round trip costs less than a pour's idle days.
-- A set's rent is its daily rate times the calendar days from its first pour to its last release,
-  less those at the yard, plus its trips. That's never more than keeping it for all of those days.
+
+Proved of the costs:
+- A set goes back to the yard if its round trip costs less than the rent for a pour's idle days, and
+  otherwise it stays.
+- A set's rent is its daily rate for each calendar day from its first pour to its last release,
+  except days at the yard, plus its trips. That's never more than keeping it for all of those days.
 - Each stretch on rent costs its calendar days times the daily rate, plus its trip, and the
   stretches add up to the job's rent, to the cent.
 - Giving a set a round trip never raises the total of its cheapest plan. With the same treatments,
   each pour is released at the same hour, and costs no more.
-- Blankets and heaters cost their prices for whole units and the pour's calendar days, plus the
-  recorded hours of fuel. A wrap costs the same for its own days, or extends the rental of the same
-  blanket. A mix's extra cost is its price for the volume, to the nearest cent.
+- Blankets and heaters are charged in whole units, for their setup and each calendar day from
+  placing through release. Heaters also pay for their hours of fuel. A wrap is charged like a
+  blanket for its own days, or as one longer rental if it was on the forms too.
+- A mix's extra cost is its price for the pour's volume, to the nearest cent.
 - Each total is the sum of its four costs, and the job's total is that of its pours, to the cent.
-- No other choice of mixes, blankets, heaters and wraps that works within the forecast is cheaper,
-  with each pour placed, released and bared as above. A longer forecast may allow a cheaper plan. If
-  the command says that no treatment works, then no choice gets through all the pours within the
-  forecast.
-- No hour outside the forecast is used.
-- If a pour has no warning, the forecast has all 168 hours after its bare hour. Left bare, at each
-  of them it's within its gap, and has no layer below 32 F with under 500 psi.
+- No other choice of mixes, blankets, heaters and wraps that works within the forecast is cheaper.
+  If the command says that no treatment works, then no such choice gets through all the pours.
+  Both keep to the rules for dates above, so a longer forecast, a later `earliest` or another order
+  of pours may do better.
 
-The proofs take these as they're written, so they're only tested:
-- The model's step of one hour: what each face is exposed to, in forms, in a wrap or bare, and the
-  heat and age that result. It's compared with exact solutions, a finer solver and figures worked by
-  hand, and tried at the extremes of the input.
-- The strength at each age, against lab curves of any shape, and the hours of fuel that are burned.
+The proofs rely on these parts, which are only tested:
+- The model: a fresh pour's layers, what each face is exposed to, and the heat and age that each
+  hour brings. It's compared with exact solutions, a finer solver and figures worked by hand, and
+  tried at the extremes of the input.
+- The strength at each age, which is tried on lab curves of any shape.
+- How many hours of fuel a heater burns.
 - The air at each hour, from the daily lows and highs, and that it never depends on a day that
   wasn't entered.
 - Which days and hours the crew works.
 
-The proofs start at the job as it was read, and stop at the plan and its warnings. These are only
-tested too:
+The proofs start once the files are read, and stop before anything is printed. These are only tested
+too:
 - Reading the files, and the defaults.
 - That a good job isn't turned away as bad input, or as too large to count in cents.
+- That a pour is warned if it passes 160 F while covered, or its gap while in its forms.
+- That each of a pour's warnings is deserved, and has the right figure and hour, and that a
+  protected pour is only warned of 160 F.
 - The "Job" column, and which of two equally cheap plans is chosen. Both are compared with trying
   every combination, on small jobs with generated prices and weather.
 - Which sets get the warning about a longer forecast, and that without it, more days never lower the
-  total. Such jobs are planned with every length of forecast up to 18 days, 24 with trips, or 27
-  with protected pours, to check both.
-- That FORM RENT prints those stretches, in order, with a new row at each trip. It's compared with
-  rows worked out from the dates alone.
+  total. To check both, small jobs are planned with every length of forecast up to 18 days, 24 with
+  trips, or 27 with protected pours.
+- That FORM RENT starts a new row at each trip, with the right dates and that trip's price. It's
+  compared with rows worked out from the pours' dates alone.
 - Which reason is given for a treatment that has several. Protected pours are compared with a plain
   model of their rules, in generated weather.
-- That each of a pour's warnings is deserved, and has the right figure and hour, and that a
-  protected pour is only warned of 160 F.
-- The other rows of options, which pour is blamed when there's no plan, and printing.
+- The options that weren't chosen, and which pour is blamed when there's no plan.
+- Printing the report and the sheets, including the strength and gap that they show.
 - That the search finishes. It checks at run time that its passes agree, and stops if they don't.
 
 Ranges in the input, and amounts too large to count in cents, are checked at run time. Such an
@@ -242,4 +253,5 @@ a minute with two years, and 100 pours take over two minutes.
 
 With every pour protected, and so 16 treatments each, those 40 pours take about 15 seconds, and 80
 about a minute. A crew that can strip at any hour doubles that, and a second blanket doubles it
-again.
+again. Thick pours take far longer: 40 protected walls of 72 or 96 inches, a week apart, take about
+four minutes.
