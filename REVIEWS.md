@@ -49,3 +49,48 @@ program doesn't print come from the separate model.
 7. **The open question in NOTES.md stands.** test/golden/two_walls.json, with its first 31 days of
    weather, gets a warning about a longer forecast that the ticket's "warnings keep today's rules"
    wouldn't give. The warning is true: the total falls from $4,043.33 to $3,980.00.
+
+## 2027-01-08, at a16b3eb (a second look, where the first didn't)
+
+**No bug was found.**
+
+### What was tried
+- Strength, frost and fuel on 1,200 single pours, against a solver with 121 layers, steps of a
+  minute and air that changes within the hour. They were walls and decks of 2 to 96 inches, on steel
+  or plywood, with and without blankets and heaters. Strength at release was overstated by 6% at
+  most, and fuel was within 1.3 hours. The two disagreed about frost three times, each within 1 F of
+  freezing.
+- Both sheets, on 600 generated jobs with crews, trips and wraps, of which 535 had a plan. The sheets
+  and their warnings matched the report, and each hour's air matched the forecast.
+- Changing one thing in those 535. Listing only the chosen treatments gave the same sheet of costs,
+  and listing another option added just its "Job" figure. Reversing the forms, mixes and blankets
+  kept the total. Earlier days of weather changed nothing, and moving the job by whole weeks (to
+  1969, a leap day, a change of clocks, 2100 or 9999) changed only its dates.
+- About 30 command lines: swapped files, links, folders, slow pipes, the program's own sheet as its
+  weather, closed streams, one core, and another time zone.
+- About 50 inputs: weather as a spreadsheet or a station exports it (extra, repeated or reordered
+  columns, blank rows, units, marks for missing data), a job inside a job, and names like `Total` or
+  `none`. Each was read rightly or refused with a reason.
+- Size. A century of weather took under a second, and 1,000 sets of forms took 4 seconds. Forty decks
+  on one set took 10 seconds at 3,000 psi with two years of weather, and 96 seconds at 4,000 psi with
+  three.
+
+### For the owner to decide
+The seven points above still stand. These three also follow README.md or NOTES.md, but could hurt a
+user.
+
+8. **A thin, protected pour can pass its gap between two whole hours, with no warning.** The gap is
+   judged on the hour, but in a thin wall it peaks about 20 minutes after the cover comes off. Take
+   examples/job.json with one pour: a protected 6-inch wall of 600 sq ft on `wall panels`, from
+   2027-01-11, placed at 60 F and needing 1,500 psi, in 30 days at a steady 10 F and 25 mph. The plan
+   uses `fast` and R-5, with no wrap, and bares it on 01-12 at 07:00. By the finer solver, its gap is
+   46.6 F at 07:20, against a limit of 35, and is back to 33.9 F by 08:00. With the program's own 13
+   layers and 15-minute steps, that solver gives 41.2 F at 07:30. An unprotected pour's warning
+   misses such a peak too. Should the gap be judged at every step?
+9. **A pour that's listed out of order holds back the others, and nothing says so.** In the example,
+   move North wall's `earliest` to 2027-02-01. East wall and Abutment, both ready from 01-11, are
+   then placed on 02-03 and 02-05. That's rule 8, but NOTES.md gives moving `earliest` as the way to
+   hold back one pour. Should dates that run backward within a set bring a warning?
+10. **With `--csv`, warnings that can't be written are lost, and it exits 0.** The example with
+    `--csv costs 2>/dev/full` prints its sheet and loses Abutment's warning of a 50.7 F gap. Without
+    `--csv`, the warnings are part of the report, and losing that exits 3. Should this too?
