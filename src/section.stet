@@ -21,9 +21,12 @@ pub fn Exposure.new(air_f: F64, wind_mph: F64, r_value: F64) -> Exposure {
   Exposure { air_f, conductance: 1.0 / (r_value + air_film) }
 }
 
-// One square foot of a pour. The first and last layers lie on its two faces.
+// One square foot of a pour, at a whole hour. The first and last layers lie on its two faces.
+// `between_hours` has its temperatures at 15, 30 and 45 minutes past the previous hour, which for a
+// fresh pour are just those that it's placed at.
 pub type Section {
   pub readonly temperatures: Layers,
+  pub readonly between_hours: [Layers; steps_per_hour - 1],
   pub readonly lab_hours: Layers = [0.0; layer_count],  // the age that counts toward strength
   heat_hours: Layers = [0.0; layer_count],              // the age that counts toward heat
   heat_given_off: Layers = [0.0; layer_count],          // Btu per cubic foot
@@ -44,7 +47,8 @@ pub fn Section.new(thickness_in: F64, placed_f: F64) -> Section {
     links[layer] = conductivity / spacing_ft
   }
 
-  Section { temperatures: [placed_f; layer_count], widths_ft, links }
+  temperatures = [placed_f; layer_count]
+  Section { temperatures, between_hours: [temperatures; steps_per_hour - 1], widths_ft, links }
 }
 
 pub fn Section.warmest_f(self) -> F64 { @temperatures.max() else never }
@@ -54,8 +58,9 @@ pub fn Section.least_lab_hours(self) -> F64 { @lab_hours.min() else never }
 
 pub fn Section.advance_hour(edit self, mix: Mix, front: Exposure, back: Exposure) {
   hours = 1.0 / F64(steps_per_hour)
-  for _ in 0..steps_per_hour {
+  for step in 0..steps_per_hour {
     before = @temperatures
+    if step > 0 { @between_hours[step - 1] = before }
     @hydrate(mix, hours)
     @conduct(front, back, hours)
     for layer in 0..layer_count { @last_change[layer] = @temperatures[layer] - before[layer] }

@@ -41,6 +41,17 @@ test "a wall with no cement cools as the exact solution does" {
   expect is_near(section.temperatures[0], middle * 0.8603.cos(), 0.3)
 }
 
+// So thin and well covered a wall cools as one lump. It holds 3 Btu for each degree, and loses 0.2
+// an hour, so it's about 1.6 F cooler at each quarter hour.
+test "a section has its temperatures at each quarter of the latest hour" {
+  (air, hours) = (Exposure { air_f: 0.0, conductance: 0.1 }, each(1, 2))
+  section = Section(1.0, 100.0).after(hours, inert_mix(), air, air)
+  for index, share in [0.25, 0.5, 0.75] {
+    expected_f = 100.0 * (-0.2 / 3.0 * (F64(hours - 1) + share)).exp()
+    expect section.between_hours[index].all(temperature => is_near(temperature, expected_f, 0.2))
+  }
+}
+
 test "between warm air and cold, three equal resistances share the drop equally" {
   (warm, cold) =
     (Exposure { air_f: 90.0, conductance: 1.3 }, Exposure { air_f: 0.0, conductance: 1.3 })
