@@ -321,3 +321,28 @@ test "a set with a trip isn't warned if a stopped choice has already cost as muc
     expect run_command("job short").stdout.contains("cheaper") == is_warned
   })
 }
+
+test "a thin wall stays wrapped if, bare, it would pass its gap between hours" with scenarios {
+  expect_golden_report("thin_protected")
+}
+
+test "a gap between hours brings a warning, whether bare or in the forms" with scenarios {
+  expect_golden_report(each("thin_bare", "steel"))
+}
+
+test "a gap between hours in its forms rules out a protected pour's treatment" with scenarios {
+  expect_golden_report("steel_protected")
+}
+
+test "frost is named ahead of a gap in the hour that led up to it" with scenarios {
+  stderr = """
+    formwork: no treatment works for pour Wall
+      mix fast, blanket none, heater none, wrap none: freezes before it has 500 psi
+
+    """
+
+  scenarios.run(main, autostart: false, files: golden, () => {
+    expect run_command("steel_frozen.json steel_frozen.csv")
+      == CommandResult { exit_code: 1, stderr }
+  })
+}

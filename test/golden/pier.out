@@ -19,4 +19,4 @@ Pier   standard  none     none       2  770.00     0.00      0.00       0.00  77
 Total                                   770.00     0.00      0.00       0.00  770.00
 
 WARNINGS
-Pier: if left bare, the gap reaches 51.4 F on Thu 2027-01-14 05:00
+Pier: if left bare, the gap reaches 51.5 F on Thu 2027-01-14 05:15
