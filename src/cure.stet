@@ -2,7 +2,7 @@
 import ./calendar { Crew, Hour }
 import ./job { FormSet, Heater, Pour, Treatment, WholeHours }
 import ./mix { Mix }
-import ./section { Exposure, Section }
+import ./section { Exposure, Layers, Section }
 import ./stripped { Stripped, no_cover }
 import ./weather { Forecast }
 
@@ -45,10 +45,21 @@ pub spec fn every_layer_is_strong(section: Section, mix: Mix, pour: Pour) -> Boo
   every age in section.lab_hours { mix.psi_at(age) >= pour.required_psi }
 }
 
-pub spec fn every_gap_is_acceptable(section: Section, pour: Pour) -> Bool {
-  every core in section.temperatures {
-    every surface in section.temperatures { core - surface <= pour.max_gap_f }
+spec fn is_within_gap(temperatures: Layers, pour: Pour) -> Bool {
+  every core in temperatures {
+    every surface in temperatures { core - surface <= pour.max_gap_f }
   }
+}
+
+// At this hour alone.
+pub spec fn every_gap_is_acceptable(section: Section, pour: Pour) -> Bool {
+  is_within_gap(section.temperatures, pour)
+}
+
+// At this hour, and at each quarter hour since the previous one.
+pub spec fn is_within_gap_all_hour(section: Section, pour: Pour) -> Bool {
+  every_gap_is_acceptable(section, pour)
+    and every temperatures in section.between_hours { is_within_gap(temperatures, pour) }
 }
 
 // The limits are written out again, so that a slip in a constant can't change this too.
@@ -59,7 +70,7 @@ pub spec fn freezes_while_fresh(section: Section, mix: Mix) -> Bool {
 }
 
 pub spec fn is_unharmed(section: Section, mix: Mix, pour: Pour) -> Bool {
-  every_gap_is_acceptable(section, pour) and not freezes_while_fresh(section, mix)
+  is_within_gap_all_hour(section, pour) and not freezes_while_fresh(section, mix)
 }
 
 fn is_strong(section: Section, mix: Mix, pour: Pour) -> Bool {
@@ -146,7 +157,7 @@ pub spec fn Setup.escapes_frost(self, forecast: Forecast, placed: Int, through: 
 
 pub spec fn Setup.keeps_its_gap(self, forecast: Forecast, placed: Int, through: Int) -> Bool {
   every hour in placed..=through {
-    every_gap_is_acceptable(@state_at(forecast, placed, hour), @pour)
+    is_within_gap_all_hour(@state_at(forecast, placed, hour), @pour)
   }
 }
 
@@ -219,7 +230,7 @@ spec fn Setup.deserves(self, refusal: Refusal, site: Site, placed: Int) -> Bool 
     }
     :passes_gap => @pour.protect and any hour in placed..=last_hour {
       @must_stay(site, placed, hour - 1)
-        and not every_gap_is_acceptable(@state_at(site.forecast, placed, hour), @pour)
+        and not is_within_gap_all_hour(@state_at(site.forecast, placed, hour), @pour)
     }
     :before_forecast => placed < site.forecast.first_hour()
     :after_forecast => false

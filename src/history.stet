@@ -38,6 +38,10 @@ pub fn in_forms(forecast: Forecast, forms: FormSet, booking: Booking) -> List<Sn
 
 // Each hour from placing through the bare hour.
 pub fn covered(forecast: Forecast, forms: FormSet, booking: Booking) -> List<Snapshot> {
+  claim if booking.is_in_order() and booking.bare.hour <= forecast.last_hour() {
+    result.size == booking.bare.hour - booking.placed + 1
+  }
+
   claim if booking.placed <= booking.release.hour {
     every index, snapshot in result {
       snapshot.hour == booking.placed + index

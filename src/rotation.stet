@@ -108,6 +108,12 @@ pub fn Booking.setup(self, forms: FormSet) -> Setup {
   Setup { pour: @pour, forms, treatment: @treatment }
 }
 
+// It's placed, released and bared in that order, and only a wrap parts the last two.
+pub fn Booking.is_in_order(self) -> Bool {
+  @placed <= @release.hour <= @bare.hour
+    and (@treatment.wrap is not none or @bare.hour == @release.hour)
+}
+
 pub spec fn Booking.state_at(self, forecast: Forecast, forms: FormSet, hour: Int) -> Section {
   @setup(forms).state_at(forecast, @placed, hour)
 }

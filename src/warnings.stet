@@ -39,15 +39,24 @@ fn reading(degrees: F64, hour: Hour) -> Text {
 spec fn is_safe_bare(forecast: Forecast, booking: Booking, hour: Int) -> Bool {
   section = history.bare_state_at(forecast, booking, hour)
   hour <= forecast.last_hour()
-    and cure.every_gap_is_acceptable(section, booking.pour)
+    and cure.is_within_gap_all_hour(section, booking.pour)
     and not cure.freezes_while_fresh(section, booking.treatment.properties())
 }
 
 pub fn for_booking(forecast: Forecast, forms: FormSet, booking: Booking) -> List<Warning> {
+  require booking.is_in_order()
+
   // A pour with no warning can stand bare for a whole week. The hours are written out again, so
   // that a slip in the constant can't change this too.
   claim if result.is_empty() {
     every elapsed in 1..=168 { is_safe_bare(forecast, booking, booking.bare.hour + elapsed) }
+  }
+
+  // It's within its gap at every quarter hour, from placing until that week ends.
+  claim if result.is_empty() {
+    every hour in booking.placed..=booking.bare.hour + 168 {
+      cure.is_within_gap_all_hour(booking.course_at(forecast, forms, hour), booking.pour)
+    }
   }
 
   var warnings = List<Warning>()

@@ -83,30 +83,65 @@ test "the 168 hours after release are watched, and no more" {
   expect for_booking(site.forecast, panels(), rotation.bookings[0]) == expected
 }
 
-// Steps a released pour through the next seven days, and says what it should be warned of.
-fn warnings_by_watching(forecast: Forecast, booking: Booking) -> List<Warning> {
-  mix = booking.treatment.properties()
-  var bare = booking.release.section, widest_f: F64 = booking.pour.max_gap_f
-  var gap = List<Warning>(), frost = List<Warning>()
-  for hour in booking.release.hour + 1..=booking.release.hour + 7 * 24 {
-    if hour > forecast.last_hour() { return gap + frost + [:forecast_ends] }
-    air = forecast.air_at(hour - 1)
-    face = Exposure(air.temperature_f, air.wind_mph, 0.0)
-    bare.advance_hour(mix, face, face)
-    ordered = bare.temperatures.sorted()
-    if ordered[12] - ordered[0] > widest_f {
-      widest_f = ordered[12] - ordered[0]
-      gap = [:gap_when_bare(widest_f, hour)]
+// Steps a pour from placing until seven days after its bare hour, and says what it should be warned
+// of.
+fn warnings_by_watching(forecast: Forecast, forms: FormSet, booking: Booking) -> List<Text> {
+  (setup, mix) = (booking.setup(forms), booking.treatment.properties())
+  var concrete = setup.fresh_section(), hottest_f = 160.0, widest_f: F64 = booking.pour.max_gap_f
+  var heat = List<Text>(), covered_gap = List<Text>(), bare_gap = List<Text>(), frost = List<Text>()
+  for hour in booking.placed + 1..=min(booking.bare.hour + 7 * 24, forecast.last_hour()) {
+    is_bare = hour > booking.bare.hour
+    if hour <= booking.release.hour {
+      _ = setup.advance(edit concrete, forecast, hour - 1)
+    } else {
+      air = forecast.air_at(hour - 1)
+      r_value: F64 = if not is_bare and booking.treatment.wrap is some(wrap) {
+        wrap.r_value
+      } else {
+        0.0
+      }
+
+      face = Exposure(air.temperature_f, air.wind_mph, r_value)
+      concrete.advance_hour(mix, face, face)
     }
 
-    for layer, age in bare.lab_hours {
-      if frost.is_empty() and bare.temperatures[layer] < 32.0 and mix.psi_at(age) < 500.0 {
-        frost = [:frost_when_bare(hour)]
+    now = calendar.describe(hour)
+    times =
+      [":15", ":30", ":45"].map(past => calendar.describe(hour - 1).replace(":00", past)) + [now]
+    if hour == booking.bare.hour + 1 { widest_f = booking.pour.max_gap_f }
+    for index, temperatures in concrete.between_hours[..] + [concrete.temperatures] {
+      ordered = temperatures.sorted()
+      if ordered[12] - ordered[0] <= widest_f { continue }
+      widest_f = ordered[12] - ordered[0]
+      words = "the gap reaches {widest_f.to_fixed(1)} F on {times[index]}"
+      if is_bare {
+        bare_gap = ["if left bare, {words}"]
+      } else {
+        covered_gap = ["before release, {words}"]
+      }
+    }
+
+    for layer, temperature in concrete.temperatures {
+      if not is_bare and temperature > hottest_f {
+        hottest_f = temperature
+        heat = ["the concrete passes 160 F, reaching {hottest_f.to_fixed(1)} F on {now}"]
+      }
+
+      if frost.is_empty() and temperature < 32.0 and mix.psi_at(concrete.lab_hours[layer]) < 500.0 {
+        frost = ["if left bare, it freezes with under 500 psi on {now}"]
       }
     }
   }
 
-  gap + frost
+  harms = heat + covered_gap + bare_gap + frost
+  if booking.bare.hour + 7 * 24 <= forecast.last_hour() { return harms }
+  harms + ["the forecast ends too soon to check the week after release"]
+}
+
+fn expect_warnings_as_by_watching(forecast: Forecast, rotation: Rotation) {
+  (forms, booking) = (rotation.forms, rotation.bookings[0])
+  expect for_booking(forecast, forms, booking).map(warning => "{warning}")
+    == warnings_by_watching(forecast, forms, booking)
 }
 
 type Days = Int where 2 <= it <= 12
@@ -135,8 +170,57 @@ test "whenever a cold front comes, the warnings tell of the whole week after rel
   pour = Pour { ..wall(), thickness_in: job.Inches(inches), required_psi: 100.0 }
   var rotation = Rotation(site, panels())
   rotation.book(site, pour, treatment)
-  booking = rotation.bookings[0]
-  expect for_booking(forecast, panels(), booking) == warnings_by_watching(forecast, booking)
+  expect_warnings_as_by_watching(forecast, rotation)
+}
+
+type Low = Int where 0 <= it <= 90
+type Wind = Int where 0 <= it <= 30
+type Fresh = Int where 50 <= it <= 95
+type Gap = Int where 5 <= it <= 50
+
+test "any pour is warned of the worst that it meets, from placing until a week after it's bared" (
+  low: Low,
+  wind: Wind,
+  days: Days?,
+  shape: job.Shape,
+  inches: WholeInches,
+  placed: Fresh,
+  tens_of_psi: u8,
+  gap: Gap,
+  is_steel: Bool,
+  has_blanket: Bool,
+) {
+  set_time_limit(120s)
+  forecast = Forecast(List.filled_by(days else 28, day => {
+    low_f = F64(low)
+    DailyWeather { date: january(4 + day), low_f, high_f: low_f + 12.0, wind_mph: F64(wind) }
+  }))
+
+  site = cure.Site { forecast, crew: calendar.Crew { strips_from: 7, strips_until: 15 } }
+  forms = FormSet { ..panels(), r_value: if is_steel { 0.0 } else { 1.0 } }
+  pour = Pour {
+    ..wall(),
+    shape,
+    thickness_in: job.Inches(inches),
+    placed_f: F64(placed),
+    required_psi: 1.0 + F64(tens_of_psi) * 10.0,
+    max_gap_f: F64(gap),
+  }
+
+  treatment = Treatment { ..untreated(), blanket: if has_blanket { quilt() } else { none } }
+  protections: [(Bool, job.Blanket?)] = [(true, quilt()), (true, none), (false, none)]
+  for (protect, wrap) in protections {
+    var rotation = Rotation(site, forms)
+    rotation.book(
+      site,
+      Pour { ..pour, protect },
+      Treatment { ..treatment, wrap },
+    ) catch cure.Refusal(_) {
+      continue
+    }
+
+    expect_warnings_as_by_watching(forecast, rotation)
+  }
 }
 
 test "each warning says what happened, and when" {

@@ -52,7 +52,7 @@ spec fn is_deserved(refusal: Refusal, site: Site, setup: Setup, release: Release
     }
     :passes_gap => any hour in release.hour..=last_hour {
       must_stay(site, setup, release, hour - 1)
-        and not cure.every_gap_is_acceptable(state_at(forecast, setup, release, hour), setup.pour)
+        and not cure.is_within_gap_all_hour(state_at(forecast, setup, release, hour), setup.pour)
     }
     :no_safe_week(hour) => hour == release.hour and must_stay(site, setup, release, last_hour)
     else => false

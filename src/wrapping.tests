@@ -70,7 +70,12 @@ fn harm_to(section: Section, setup: Setup) -> Refusal? {
     if section.temperatures[layer] < 32.0 and psi < 500.0 { return :freezes }
   }
 
-  if section.gap_f() > setup.pour.max_gap_f { :passes_gap } else { none }
+  for temperatures in section.between_hours[..] + [section.temperatures] {
+    ordered = temperatures.sorted()
+    if ordered[12] - ordered[0] > setup.pour.max_gap_f { return :passes_gap }
+  }
+
+  none
 }
 
 fn weather_an_hour(edit section: Section, setup: Setup, air: weather.Air, r_value: F64) {
