@@ -19,19 +19,19 @@
 7. No other choice of mixes, blankets, heaters and wraps that works within the forecast is cheaper.
 8. Every pour is in the plan exactly once, on its own set of forms and in the order listed.
 9. Warnings never change the plan.
-10. If a pour has no warning, then left bare it stays within its gap, and doesn't freeze with under
-    500 psi, for a whole week after its bare hour.
+10. From placing until a week after its bare hour, a pour with no warning is within its gap at every
+    quarter hour, and at no hour freezes with under 500 psi.
 11. If a plan has no warning about a longer forecast, adding days to the forecast's end never lowers
     the job's total.
-12. At every hour from placing until a week after its bare hour, a protected pour is within its gap,
-    and doesn't freeze with under 500 psi.
+12. From placing until a week after its bare hour, a protected pour is within its gap at every
+    quarter hour, and at no hour freezes with under 500 psi.
 13. Giving a set a `round_trip` never raises the job's total.
 14. Each row of FORM RENT is its days times the daily rate, plus its trip, and the rows add up to
     the job's rent, to the cent.
 
 ## Other rules
 - The gap is the warmest layer less the coldest, so it also counts a surface that's warmer than the
-  core. Strength, the gap and frost are judged on the hour.
+  core.
 - The gap that allows release is judged at that hour, with the forms and blankets still on. So the
   cheapest plan may strip a thick, unprotected wall before its gap has opened, and only warn of it.
 - Strength follows straight lines from the set through the lab's results, and never passes the last.
@@ -43,7 +43,8 @@
   as in ACI 306.
 - `wraps` on an unprotected pour is bad input, even if it lists only `none`.
 - A protected pour's treatment is ruled out by the earliest of these, or within one hour, the first:
-  frost, too wide a gap in its forms or wrap, and having no safe bare week.
+  frost, too wide a gap in its forms or wrap, and having no safe bare week. A gap between hours
+  counts as the next whole hour's.
 - A protected pour that reaches the forecast's end in its forms, with no chance of release in the
   last week, "is still in its forms when the forecast ends".
 - A pour never waits for better weather, or changes places with another. To hold one back, move its

@@ -41,7 +41,7 @@ Roof deck   fast      R-5      none       2  1,225.00     0.00    560.00   1,041
 Total                                        4,690.00     0.00    560.00   2,384.26  7,634.26
 
 WARNINGS
-Abutment: if left bare, the gap reaches 50.7 F on Wed 2027-01-20 06:00
+Abutment: if left bare, the gap reaches 50.8 F on Wed 2027-01-20 05:30
 ```
 
 Import the sheets as UTF-8, with the columns of names as text. A spreadsheet that opens them
@@ -54,9 +54,9 @@ bad input, and 3 if the output couldn't be written.
 
 The cheapest plan often strips hot concrete into cold air, and only warns of it. Give a pour
 `"protect": true` to price keeping it covered until it's *safe to bare*: the forecast has the next
-168 hours, and, left bare, at each of them it's within its gap and doesn't freeze with under 500
-psi. Its treatments then have a fourth choice, the wrap, which is `none` or one of the job's
-blankets.
+168 hours, and, left bare for those, it's within its gap at every quarter hour and doesn't freeze
+with under 500 psi. Its treatments then have a fourth choice, the wrap, which is `none` or one of
+the job's blankets.
 - With no wrap, its forms, blanket and heater stay, and are paid for, until the first hour that it
   could be released and is safe to bare.
 - With a wrap, it's released as usual, and the forms move on. The heater goes, and both faces have
@@ -138,7 +138,7 @@ cents, and temperatures are Fahrenheit. A field with a default may be left out, 
 | | `thickness_in`, `area_sq_ft` | | The area is that of one face, in whole square feet. |
 | | `placed_f` | | The fresh concrete's temperature |
 | | `required_psi` | | The strength that the weakest layer needs for release |
-| | `max_gap_f` | 35 | The widest gap between core and surface at release, or at any hour if it's protected |
+| | `max_gap_f` | 35 | The widest gap between core and surface at release, or at any quarter hour if it's protected |
 | | `protect` | false | Whether to keep it covered until it's safe to bare |
 | | `mixes`, `blankets`, `heaters` | any | Lists of the names that it may use. `"none"` is going without. To price a choice that's already made, list only that. |
 | | `wraps` | any | Likewise, the blankets that it may be wrapped in. Only a protected pour may have this. |
@@ -171,18 +171,23 @@ curve, its strength. Edges and corners, sun, evaporation and concrete on the gro
 The defaults for heat are typical of plain portland cement, so enter the supplier's figures for
 others. The model hasn't been compared with measurements from real pours.
 
+Wherever the gap is watched over time, for protection or for a warning, it's judged at every quarter
+hour. **The program looks no finer, so a thin pour's true peak may be higher.** Strength, frost and
+160 F are judged on the hour. Release and the bare hour fall on whole hours, and the gap that allows
+release is the one at that hour. The hourly sheet has only whole hours too, so a warning may give a
+wider gap than any of its rows.
+
 ## What's proved, and what's tested
 
-Strength, the gap and frost are those that the model gives, at each whole hour. Below, *frost* means
-a layer that's under 32 F before it has 500 psi.
+Strength, temperature and the gap are those that the model gives. Below, *frost* means a layer
+that's under 32 F at a whole hour, before it has 500 psi.
 
 Proved of the concrete, in every plan:
 - At release, every layer has the required strength, and the gap is within the pour's limit.
 - No pour has frost in its forms.
-- A protected pour has no frost, and is within its gap, from placing until 168 hours after its bare
-  hour. The forecast has all of those hours.
-- If a pour has no warning, then left bare it has no frost, and is within its gap, for the 168 hours
-  after its bare hour. The forecast has all of those hours. It may still pass 160 F once it's bare.
+- A protected pour has no frost, and is within its gap at every quarter hour, from placing until 168
+  hours after its bare hour. The forecast has all of those hours.
+- The same is true of any pour that has no warning. It may still pass 160 F once it's bare.
 - No hour outside the forecast is used.
 
 Proved of the dates:
@@ -215,8 +220,8 @@ Proved of the costs:
 
 The proofs rely on these parts, which are only tested:
 - The model: a fresh pour's layers, what each face is exposed to, and the heat and age that each
-  hour brings. It's compared with exact solutions, a finer solver and figures worked by hand, and
-  tried at the extremes of the input.
+  quarter hour brings. It's compared with exact solutions, a finer solver and figures worked by
+  hand, and tried at the extremes of the input.
 - The strength at each age, which is tried on lab curves of any shape.
 - How many hours of fuel a heater burns.
 - The air at each hour, from the daily lows and highs, and that it never depends on a day that
@@ -227,8 +232,8 @@ The proofs start once the files are read, and stop before anything is printed. T
 too:
 - Reading the files, and the defaults.
 - That a good job isn't turned away as bad input, or as too large to count in cents.
-- That a pour is warned if it passes 160 F while covered, or its gap while in its forms.
-- That each of a pour's warnings is deserved, and has the right figure and hour, and that a
+- That a pour is warned if it passes 160 F while covered.
+- That each of a pour's warnings is deserved, and has the right figure and time, and that a
   protected pour is only warned of 160 F.
 - The "Job" column, and which of two equally cheap plans is chosen. Both are compared with trying
   every combination, on small jobs with generated prices and weather.

@@ -7,6 +7,7 @@ pub type Day = time.DayNumber
 pub type Hour = Int where -719_528 * 24 <= it < 2_932_897 * 24
 
 pub type HourOfDay = Int where 0 <= it <= 23
+pub type Minute = Int where 0 <= it <= 59
 
 pub fn hour_on(day: Day, hour_of_day: HourOfDay) -> Hour { day * 24 + hour_of_day }
 
@@ -19,10 +20,14 @@ pub fn day_of(hour: Hour) -> Day {
 pub fn date_of(hour: Hour) -> Date { Date.from_day_number(day_of(hour)) }
 
 // As in "2027-01-11 08:00".
-pub fn timestamp(hour: Hour) -> Text { "{date_of(hour)} {hour.floor_mod(24).zero_pad(2)}:00" }
+pub fn timestamp(hour: Hour, minute: Minute = 0) -> Text {
+  "{date_of(hour)} {hour.floor_mod(24).zero_pad(2)}:{minute.zero_pad(2)}"
+}
 
 // As in "Mon 2027-01-11 08:00".
-pub fn describe(hour: Hour) -> Text { "{weekday_of(date_of(hour)).title} {timestamp(hour)}" }
+pub fn describe(hour: Hour, minute: Minute = 0) -> Text {
+  "{weekday_of(date_of(hour)).title} {timestamp(hour, minute)}"
+}
 
 pub table Weekday | title: Str {
   mon             | "Mon"

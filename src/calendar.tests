@@ -2,6 +2,7 @@ import ./samples { january, january_at }
 
 expect describe(january_at(11, 8)) == "Mon 2027-01-11 08:00"
 expect describe(-1) == "Wed 1969-12-31 23:00"
+expect describe(-1, 45) == "Wed 1969-12-31 23:45"
 
 test "a crew strips forms only in its hours, on its working days" {
   crew = Crew { days: [:mon, :tue], holidays: [january(18)], strips_from: 7, strips_until: 9 }

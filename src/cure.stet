@@ -79,8 +79,20 @@ fn is_strong(section: Section, mix: Mix, pour: Pour) -> Bool {
 
 // Every pair of layers is compared, since a deck's warmest layer isn't its middle one, and a
 // heated surface can be warmer than the core.
-pub fn is_gap_acceptable(section: Section, pour: Pour) -> Bool {
-  section.temperatures.all(a => section.temperatures.all(b => a - b <= pour.max_gap_f))
+fn is_gap_acceptable(temperatures: Layers, pour: Pour) -> Bool {
+  claim result == is_within_gap(temperatures, pour)
+
+  // This runs at every step of a protected pour, and counting is faster than a second `all`.
+  temperatures.all(a => temperatures.count(b => a - b <= pour.max_gap_f) == temperatures.size)
+}
+
+// Judges this hour and the three quarter hours before it. Anything that watches the gap over time
+// needs those too, since a gap can open and close within the hour.
+pub fn has_kept_its_gap(section: Section, pour: Pour) -> Bool {
+  claim result == is_within_gap_all_hour(section, pour)
+
+  is_gap_acceptable(section.temperatures, pour)
+    and section.between_hours.all(temperatures => is_gap_acceptable(temperatures, pour))
 }
 
 pub fn is_frost_damaged(section: Section, properties: Mix) -> Bool {
@@ -189,7 +201,7 @@ pub fn Setup.is_safe_to_bare(self, forecast: Forecast, bare: Stripped) -> Bool {
 
     stripped.advance(edit section, properties, forecast.air_at(start), no_cover)
     prove identical(section, bare.state_at(forecast, properties, 0.0, start + 1))
-    if is_frost_damaged(section, properties) or not is_gap_acceptable(section, @pour) {
+    if is_frost_damaged(section, properties) or not has_kept_its_gap(section, @pour) {
       return false
     }
   }
@@ -254,10 +266,11 @@ fn fuel_hours(heater: Heater?, degree_hours: F64) -> WholeHours {
     else panic("a heater burns an hour each hour at most")
 }
 
-// Rules out a treatment that has let the covered concrete come to harm. Frost is named first.
+// Rules out a treatment that has let the covered concrete come to harm. Frost at this hour is named
+// ahead of any gap since the previous one.
 pub fn Setup.check_covered(self, section: Section) {
   if is_frost_damaged(section, @treatment.properties()) { fail Refusal.freezes }
-  if @pour.protect and not is_gap_acceptable(section, @pour) { fail Refusal.passes_gap }
+  if @pour.protect and not has_kept_its_gap(section, @pour) { fail Refusal.passes_gap }
 }
 
 // Finds the first hour at which the concrete is ready and the crew is there to strip it. A
@@ -305,7 +318,7 @@ pub fn release(site: Site, setup: Setup, placed: Hour) -> Release {
     hour = start + 1
     setup.check_covered(section)
     is_ready = is_strong(section, properties, setup.pour)
-      and is_gap_acceptable(section, setup.pour)
+      and is_gap_acceptable(section.temperatures, setup.pour)
       and site.crew.can_strip_at(hour)
     if not is_ready { continue }
     if setup.waits_in_forms() {

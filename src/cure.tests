@@ -70,7 +70,7 @@ test "a surface that's warmer than the core makes a gap too" {
     _ = setup.advance(edit section, steady(120.0), january_at(4, hour))
   }
 
-  expect not is_gap_acceptable(section, pour)
+  expect not is_gap_acceptable(section.temperatures, pour)
 }
 
 test "frost ruins fresh concrete, and only stalls concrete that has 500 psi" {

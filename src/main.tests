@@ -110,7 +110,7 @@ test "--csv costs has a row for each pour, and no name can run as a formula" wit
 }
 
 test "warnings end the report, or go to standard error beside a spreadsheet" with scenarios {
-  warning = "Abutment: if left bare, the gap reaches 50.7 F on Wed 2027-01-20 06:00\n"
+  warning = "Abutment: if left bare, the gap reaches 50.8 F on Wed 2027-01-20 05:30\n"
   files: [(Str, [u8])] = [("job", example_job), ("weather", example_weather)]
   scenarios.run(main, autostart: false, files: files, () => {
     expect run_command("job weather").stdout.ends_with("\nWARNINGS\n{warning}")

@@ -51,9 +51,13 @@ pub fn Section.new(thickness_in: F64, placed_f: F64) -> Section {
   Section { temperatures, between_hours: [temperatures; steps_per_hour - 1], widths_ft, links }
 }
 
+pub fn gap_across(temperatures: Layers) -> F64 {
+  (temperatures.max() else never) - (temperatures.min() else never)
+}
+
 pub fn Section.warmest_f(self) -> F64 { @temperatures.max() else never }
 pub fn Section.coldest_f(self) -> F64 { @temperatures.min() else never }
-pub fn Section.gap_f(self) -> F64 { @warmest_f() - @coldest_f() }
+pub fn Section.gap_f(self) -> F64 { gap_across(@temperatures) }
 pub fn Section.least_lab_hours(self) -> F64 { @lab_hours.min() else never }
 
 pub fn Section.advance_hour(edit self, mix: Mix, front: Exposure, back: Exposure) {

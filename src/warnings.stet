@@ -1,39 +1,44 @@
 // Finds what a plan would hide: harm that the release rules don't look at, and savings that may lie
 // past the forecast's end.
-import ./calendar { Hour }
+import ./calendar { Hour, Minute }
 import ./cure
 import ./history { Snapshot }
 import ./job { FormSet, Pour }
 import ./rotation { Booking }
 import ./search { Solution }
+import ./section { gap_across }
 import ./weather { Forecast }
 
 // ACI 301's limit, above which concrete may swell and crack years later.
 const max_temperature_f = 160.0
 
+// A temperature or a gap, and when it's reached.
+pub data Reading { degrees: F64, hour: Hour, minute: Minute = 0 }
+
+pub Reading is Shown {
+  fn text(self) -> Text {
+    "{@degrees.to_fixed(1)} F on {calendar.describe(@hour, @minute)}"
+  }
+}
+
 pub type Warning =
-  | overheats(temperature_f: F64, hour: Hour)
-  | gap_in_forms(gap_f: F64, hour: Hour)
-  | gap_when_bare(gap_f: F64, hour: Hour)
+  | overheats(Reading)
+  | gap_in_forms(Reading)
+  | gap_when_bare(Reading)
   | frost_when_bare(hour: Hour)
   | forecast_ends
 
 pub Warning is Shown {
   fn text(self) -> Text {
     match self {
-      :overheats(temperature_f, hour) =>
-        "the concrete passes {max_temperature_f} F, reaching {reading(temperature_f, hour)}"
-      :gap_in_forms(gap_f, hour) => "before release, the gap reaches {reading(gap_f, hour)}"
-      :gap_when_bare(gap_f, hour) => "if left bare, the gap reaches {reading(gap_f, hour)}"
+      :overheats(peak) => "the concrete passes {max_temperature_f} F, reaching {peak}"
+      :gap_in_forms(widest) => "before release, the gap reaches {widest}"
+      :gap_when_bare(widest) => "if left bare, the gap reaches {widest}"
       :frost_when_bare(hour) =>
         "if left bare, it freezes with under 500 psi on {calendar.describe(hour)}"
       :forecast_ends => "the forecast ends too soon to check the week after release"
     }
   }
-}
-
-fn reading(degrees: F64, hour: Hour) -> Text {
-  "{degrees.to_fixed(1)} F on {calendar.describe(hour)}"
 }
 
 spec fn is_safe_bare(forecast: Forecast, booking: Booking, hour: Int) -> Bool {
@@ -61,20 +66,20 @@ pub fn for_booking(forecast: Forecast, forms: FormSet, booking: Booking) -> List
 
   var warnings = List<Warning>()
   covered = history.covered(forecast, forms, booking)
-  if covered.max_by(snapshot => snapshot.section.warmest_f()) is some(peak)
-      and peak.section.warmest_f() > max_temperature_f {
-    warnings.push(:overheats(peak.section.warmest_f(), peak.hour))
+  prove every hour in booking.placed..booking.placed + covered.size {
+    identical(covered[hour - booking.placed].section, booking.course_at(forecast, forms, hour))
   }
 
-  if worst_gap(covered, booking.pour) is some((gap_f, hour)) {
-    warnings.push(:gap_in_forms(gap_f, hour))
+  if covered.max_by(snapshot => snapshot.section.warmest_f()) is some(peak)
+      and peak.section.warmest_f() > max_temperature_f {
+    warnings.push(:overheats(Reading { degrees: peak.section.warmest_f(), hour: peak.hour }))
   }
+
+  if worst_gap(covered, booking.pour) is some(widest) { warnings.push(:gap_in_forms(widest)) }
 
   bare = history.left_bare(forecast, booking, cure.hours_watched_bare)
   prove every elapsed in 1..=bare.size { bare[elapsed - 1].hour == booking.bare.hour + elapsed }
-  if worst_gap(bare, booking.pour) is some((gap_f, hour)) {
-    warnings.push(:gap_when_bare(gap_f, hour))
-  }
+  if worst_gap(bare, booking.pour) is some(widest) { warnings.push(:gap_when_bare(widest)) }
 
   mix = booking.treatment.properties()
   if bare.first_where(snapshot => cure.is_frost_damaged(snapshot.section, mix)) is some(frozen) {
@@ -85,11 +90,22 @@ pub fn for_booking(forecast: Forecast, forms: FormSet, booking: Booking) -> List
   warnings
 }
 
-// The widest gap and its hour, if it's over the pour's limit.
-fn worst_gap(snapshots: [Snapshot], pour: Pour) -> (F64, Hour)? {
-  if snapshots.all(snapshot => cure.is_gap_acceptable(snapshot.section, pour)) { return none }
-  widest = try snapshots.max_by(snapshot => snapshot.section.gap_f())
-  (widest.section.gap_f(), widest.hour)
+// The widest gap and its earliest time, if it's over the pour's limit.
+fn worst_gap(snapshots: [Snapshot], pour: Pour) -> Reading? {
+  if snapshots.all(snapshot => cure.has_kept_its_gap(snapshot.section, pour)) { return none }
+  snapshots.flat_map(snapshot => gaps_through(snapshot)).max_by(gap => gap.degrees)
+}
+
+// The gap at each quarter of the hour that ends at this snapshot, earliest first.
+fn gaps_through(snapshot: Snapshot) -> List<Reading> {
+  between = snapshot.section.between_hours
+  earlier = List.filled_by(between.size, index => Reading {
+    degrees: gap_across(between[index]),
+    hour: snapshot.hour - 1,
+    minute: 15 * (index + 1),
+  })
+
+  earlier + [Reading { degrees: snapshot.section.gap_f(), hour: snapshot.hour }]
 }
 
 // A choice that the forecast's end stopped would pay rent through the day that it's known to hold

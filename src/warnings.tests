@@ -16,14 +16,14 @@ test "an ordinary wall in mild weather has no warnings" { expect warnings_at(60.
 
 test "a thick, warm pour runs too hot and too uneven before it's released" {
   warnings = warnings_at(70.0, Pour { ..wall(), thickness_in: 72, placed_f: 90.0 })
-  expect warnings is [:overheats(peak, _), :gap_in_forms(gap, _), :gap_when_bare(_, _)]
-    and peak > 160.0
-    and gap > 35.0
+  expect warnings is [:overheats(peak), :gap_in_forms(gap), :gap_when_bare(_)]
+    and peak.degrees > 160.0
+    and gap.degrees > 35.0
 }
 
 test "blankets can hide a gap that opens once they're off" {
   blanketed = Treatment { ..untreated(), blanket: quilt() }
-  expect warnings_at(20.0, wall(), blanketed) is [:gap_when_bare(gap, _)] and gap > 35.0
+  expect warnings_at(20.0, wall(), blanketed) is [:gap_when_bare(gap)] and gap.degrees > 35.0
 }
 
 test "a protected pour isn't warned of the gap that it waited out" {
@@ -38,8 +38,8 @@ test "a pour that only passes 160 F in its wrap is warned of that" {
   rotation.book(site, pour, Treatment { ..untreated(), wrap: quilt() })
   booking = rotation.bookings[0]
   expect booking.release.section.warmest_f() < 160.0
-  expect for_booking(site.forecast, panels(), booking) is [:overheats(_, hour)]
-    and booking.release.hour < hour < booking.bare.hour
+  expect for_booking(site.forecast, panels(), booking) is [:overheats(peak)]
+    and booking.release.hour < peak.hour < booking.bare.hour
 }
 
 test "a pour that's released with under 500 psi may still freeze" {
@@ -68,7 +68,8 @@ test "the heat is judged at the warmest layer's peak, against 160 F" {
   }
 
   expect 159.0 < peak_f < 161.0
-  expect warnings_at(70.0, pour).has(:overheats(peak_f, peak_hour)) == (peak_f > 160.0)
+  peak = Reading { degrees: peak_f, hour: peak_hour }
+  expect warnings_at(70.0, pour).has(:overheats(peak)) == (peak_f > 160.0)
 }
 
 // The forecast's last hour is 15:00 on the 31st.
@@ -223,15 +224,27 @@ test "any pour is warned of the worst that it meets, from placing until a week a
   }
 }
 
+// So thin a pour has its widest gap in the first quarter hour.
+test "of two equal gaps, the earlier is given" {
+  var concrete = section.Section(1.0, 100.0)
+  face = Exposure(0.0, 25.0, 0.0)
+  concrete.advance_hour(samples.standard_mix(), face, face)
+  outside = weather.Air { temperature_f: 0.0, wind_mph: 25.0 }
+  twice =
+    [january_at(5, 0), january_at(5, 1)].map(hour => Snapshot { hour, outside, section: concrete })
+  expect worst_gap(twice, Pour { ..wall(), max_gap_f: 1.0 }) is some(widest)
+    and (widest.hour, widest.minute) == (january_at(4, 23), 15)
+}
+
 test "each warning says what happened, and when" {
   hour = january_at(11, 8)
   (warning, text) = each(
     (
-      Warning.overheats(161.26, hour),
+      Warning.overheats(Reading { degrees: 161.26, hour }),
       "the concrete passes 160 F, reaching 161.3 F on Mon 2027-01-11 08:00",
     ),
     (
-      Warning.gap_in_forms(36.0, hour),
+      Warning.gap_in_forms(Reading { degrees: 36.0, hour }),
       "before release, the gap reaches 36.0 F on Mon 2027-01-11 08:00",
     ),
     (
