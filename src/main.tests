@@ -346,3 +346,20 @@ test "frost is named ahead of a gap in the hour that led up to it" with scenario
       == CommandResult { exit_code: 1, stderr }
   })
 }
+
+test "a wall that only passes 160 F once it's bare is warned of that" with scenarios {
+  expect_golden_report("hot_wall")
+}
+
+test "a protected wall is warned of 160 F once it's bare, and isn't ruled out" with scenarios {
+  warning = "Wall: the concrete passes 160 F, reaching 167.3 F on Mon 2027-01-11 18:00\n"
+  scenarios.run(main, autostart: false, files: golden, () => {
+    stdout = golden_text("hot_protected.out")
+    expect run_command("hot_protected.json hot_protected.csv --csv costs")
+      == CommandResult { stdout, stderr: "formwork: warning: {warning}" }
+  })
+}
+
+test "one warning gives the highest heat, covered or bare, that's in the forecast" with scenarios {
+  expect_golden_report("hot_thick")
+}
