@@ -64,6 +64,13 @@ pub fn for_booking(forecast: Forecast, forms: FormSet, booking: Booking) -> List
     }
   }
 
+  // No layer is over 160 F at any hour of that time. The limit is written out again too.
+  claim if result.is_empty() {
+    every hour in booking.placed..=booking.bare.hour + 168 {
+      every degrees in booking.course_at(forecast, forms, hour).temperatures { degrees <= 160.0 }
+    }
+  }
+
   var warnings = List<Warning>()
   covered = history.covered(forecast, forms, booking)
   prove every hour in booking.placed..booking.placed + covered.size {

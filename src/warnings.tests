@@ -123,7 +123,7 @@ fn warnings_by_watching(forecast: Forecast, forms: FormSet, booking: Booking) ->
     }
 
     for layer, temperature in concrete.temperatures {
-      if not is_bare and temperature > hottest_f {
+      if temperature > hottest_f {
         hottest_f = temperature
         heat = ["the concrete passes 160 F, reaching {hottest_f.to_fixed(1)} F on {now}"]
       }
