@@ -20,7 +20,7 @@
 8. Every pour is in the plan exactly once, on its own set of forms and in the order listed.
 9. Warnings never change the plan.
 10. From placing until a week after its bare hour, a pour with no warning is within its gap at every
-    quarter hour, and at no hour freezes with under 500 psi.
+    quarter hour, and at no hour passes 160 F or freezes with under 500 psi.
 11. If a plan has no warning about a longer forecast, adding days to the forecast's end never lowers
     the job's total.
 12. From placing until a week after its bare hour, a protected pour is within its gap at every
@@ -64,9 +64,9 @@
 - A mix's extra cost is rounded to the nearest cent for each pour, with half a cent going up.
 - Between plans of equal cost, each pour in turn takes the earlier release, then the first mix
   listed, then no blanket or the first listed, and then likewise for heaters, and then for wraps.
-- A pour's warnings tell, in this order, of concrete above 160 F in its forms, of too wide a gap in
-  them, of too wide a gap or frost in the week after release, and of a forecast too short to check
-  that week. With `--csv` they go to standard error.
+- A pour's warnings tell, in this order, of concrete above 160 F, of too wide a gap in its forms, of
+  too wide a gap or frost in the week after release, and of a forecast too short to check that week.
+  With `--csv` they go to standard error.
 - A short forecast may raise the cost, which brings a warning and not a refusal. A set's warning
   comes once, right after those of its pours. A set with no pours never gets it.
 - If any pour is protected, every ruled-out treatment names its wrap, even when there's no plan.

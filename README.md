@@ -94,11 +94,15 @@ before it if any set has a `round_trip`:
 
 Warnings end the report, or go to standard error with `--csv`. They never change the plan.
 
-A pour gets a warning if it passes 160 F, or its limit on the gap, while in its forms. It's then
-watched, bare, for the 168 hours after release, and the warnings give its widest gap, if that's over
-the limit, and its first frost with under 500 psi. **Later days aren't watched.** If the forecast
-has fewer than those 168 hours, the pour's last warning says so. A protected pour can only be warned
-of 160 F, which is watched through its bare hour.
+A pour is watched from placing through the 168 hours after its bare hour, as far as the forecast
+goes. **Later days aren't watched,** however thick it is. Its warnings give:
+- its highest temperature in all that time, if that's over 160 F
+- its widest gap in its forms, and its widest once bare, if they're over its limit
+- its first frost with under 500 psi, once bare
+- last, that the forecast has fewer than those 168 hours, if so.
+
+A peak that's reached twice is given at the earlier time. A protected pour can only be warned of
+160 F. Passing that rules nothing out.
 
 A slow, cheap treatment is ruled out if it can't finish within the forecast. So a set of forms gets
 the warning `a longer forecast may allow a cheaper plan` when both of these are true:
@@ -187,7 +191,8 @@ Proved of the concrete, in every plan:
 - No pour has frost in its forms.
 - A protected pour has no frost, and is within its gap at every quarter hour, from placing until 168
   hours after its bare hour. The forecast has all of those hours.
-- The same is true of any pour that has no warning. It may still pass 160 F once it's bare.
+- The same is true of any pour that has no warning. It's also at most 160 F at every whole hour of
+  that time.
 - No hour outside the forecast is used.
 
 Proved of the dates:
@@ -232,9 +237,8 @@ The proofs start once the files are read, and stop before anything is printed. T
 too:
 - Reading the files, and the defaults.
 - That a good job isn't turned away as bad input, or as too large to count in cents.
-- That a pour is warned if it passes 160 F while covered.
-- That each of a pour's warnings is deserved, and has the right figure and time, and that a
-  protected pour is only warned of 160 F.
+- That a pour with warnings has just those that it deserves, with the right figures and times, and
+  that a protected pour is only warned of 160 F. Generated pours are compared with a plain model.
 - The "Job" column, and which of two equally cheap plans is chosen. Both are compared with trying
   every combination, on small jobs with generated prices and weather.
 - Which sets get the warning about a longer forecast, and that without it, more days never lower the

@@ -6,7 +6,7 @@ import ./history { Snapshot }
 import ./job { FormSet, Pour }
 import ./rotation { Booking }
 import ./search { Solution }
-import ./section { gap_across }
+import ./section { Section, gap_across }
 import ./weather { Forecast }
 
 // ACI 301's limit, above which concrete may swell and crack years later.
@@ -71,21 +71,19 @@ pub fn for_booking(forecast: Forecast, forms: FormSet, booking: Booking) -> List
     }
   }
 
-  var warnings = List<Warning>()
   covered = history.covered(forecast, forms, booking)
-  prove every hour in booking.placed..booking.placed + covered.size {
-    identical(covered[hour - booking.placed].section, booking.course_at(forecast, forms, hour))
-  }
-
-  if covered.max_by(snapshot => snapshot.section.warmest_f()) is some(peak)
-      and peak.section.warmest_f() > max_temperature_f {
-    warnings.push(:overheats(Reading { degrees: peak.section.warmest_f(), hour: peak.hour }))
-  }
-
-  if worst_gap(covered, booking.pour) is some(widest) { warnings.push(:gap_in_forms(widest)) }
-
   bare = history.left_bare(forecast, booking, cure.hours_watched_bare)
+  course = covered + bare
   prove every elapsed in 1..=bare.size { bare[elapsed - 1].hour == booking.bare.hour + elapsed }
+  prove if bare.size == 168 {
+    every hour in booking.placed..=booking.bare.hour + 168 {
+      identical(course[hour - booking.placed].section, booking.course_at(forecast, forms, hour))
+    }
+  }
+
+  var warnings = List<Warning>()
+  if worst_heat(course) is some(peak) { warnings.push(:overheats(peak)) }
+  if worst_gap(covered, booking.pour) is some(widest) { warnings.push(:gap_in_forms(widest)) }
   if worst_gap(bare, booking.pour) is some(widest) { warnings.push(:gap_when_bare(widest)) }
 
   mix = booking.treatment.properties()
@@ -95,6 +93,17 @@ pub fn for_booking(forecast: Forecast, forms: FormSet, booking: Booking) -> List
 
   if bare.size < cure.hours_watched_bare { warnings.push(:forecast_ends) }
   warnings
+}
+
+// The highest temperature and its earliest hour, if it's over the limit.
+fn worst_heat(snapshots: [Snapshot]) -> Reading? {
+  if snapshots.all(snapshot => is_cool_enough(snapshot.section)) { return none }
+  peak = try snapshots.max_by(snapshot => snapshot.section.warmest_f())
+  Reading { degrees: peak.section.warmest_f(), hour: peak.hour }
+}
+
+fn is_cool_enough(section: Section) -> Bool {
+  section.temperatures.all(degrees => degrees <= max_temperature_f)
 }
 
 // The widest gap and its earliest time, if it's over the pour's limit.

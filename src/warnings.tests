@@ -53,12 +53,14 @@ test "a release on the forecast's last day can't be followed up" {
 }
 
 test "the heat is judged at the warmest layer's peak, against 160 F" {
-  pour = Pour { ..wall(), thickness_in: 72, placed_f: each(74.0, 75.0) }
+  pour = Pour { ..wall(), thickness_in: 72, placed_f: each(72.0, 73.0) }
   site = cure.Site { forecast: steady(70.0), crew: calendar.Crew {} }
   var rotation = Rotation(site, panels())
   rotation.book(site, pour, untreated())
-  var peak_f = 0.0, peak_hour = rotation.bookings[0].placed
-  for snapshot in history.in_forms(site.forecast, panels(), rotation.bookings[0]) {
+  booking = rotation.bookings[0]
+  formed = history.in_forms(site.forecast, panels(), booking)
+  var peak_f = 0.0, peak_hour = booking.placed
+  for snapshot in formed + history.left_bare(site.forecast, booking, 168) {
     for temperature in snapshot.section.temperatures {
       if temperature > peak_f {
         peak_f = temperature
@@ -226,7 +228,7 @@ test "any pour is warned of the worst that it meets, from placing until a week a
 
 // So thin a pour has its widest gap in the first quarter hour.
 test "of two equal gaps, the earlier is given" {
-  var concrete = section.Section(1.0, 100.0)
+  var concrete = Section(1.0, 100.0)
   face = Exposure(0.0, 25.0, 0.0)
   concrete.advance_hour(samples.standard_mix(), face, face)
   outside = weather.Air { temperature_f: 0.0, wind_mph: 25.0 }
@@ -234,6 +236,15 @@ test "of two equal gaps, the earlier is given" {
     [january_at(5, 0), january_at(5, 1)].map(hour => Snapshot { hour, outside, section: concrete })
   expect worst_gap(twice, Pour { ..wall(), max_gap_f: 1.0 }) is some(widest)
     and (widest.hour, widest.minute) == (january_at(4, 23), 15)
+}
+
+test "exactly 160 F brings no warning, and of two equal peaks over it, the earlier is given" {
+  (degrees, first) = (each(160.0, 160.01), january_at(5, 0))
+  outside = weather.Air { temperature_f: 85.0, wind_mph: 2.0 }
+  twice =
+    [first, first + 1].map(hour => Snapshot { hour, outside, section: Section(12.0, degrees) })
+  expect worst_heat(twice)
+    == if degrees > 160.0 { some(Reading { degrees, hour: first }) } else { none }
 }
 
 test "each warning says what happened, and when" {
