@@ -4,6 +4,7 @@
 import cli
 import io
 import system
+import unix { Stderr }
 import ./bill { TooLarge }
 import ./export
 import ./job { Job }
@@ -37,6 +38,16 @@ fn read_forecast(file: cli.File) -> Forecast {
   }
 }
 
+fn warning_message(line: Str) -> Text { "formwork: warning: {system.unquoted_line(line)}\n" }
+
+spec fn were_written(lines: [Text]) -> Bool {
+  every line in lines { Stderr.write(warning_message(line).bytes) returned :done }
+}
+
+spec fn every_warning_was_written() -> Bool {
+  after report.warning_lines(_) returned lines { were_written(lines) }
+}
+
 fn output_for(options: Options) -> Text {
   plan = Plan(read_job(options.job), read_forecast(options.weather))
   sheet = options.csv else return report.text(plan)
@@ -63,6 +74,9 @@ fn report_no_plan(failure: NoPlan) -> u8 {
 }
 
 fn main() -> u8 {
+  // Exit 0 means that standard error took every warning, unless they're in the report.
+  claim if result == 0 and report.text never called { every_warning_was_written() }
+
   options = cli.read<Options>("formwork") catch e { return cli.report(e) }
   output = output_for(options) catch e {
     return match e {
