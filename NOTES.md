@@ -28,6 +28,7 @@
 13. Giving a set a `round_trip` never raises the job's total.
 14. Each row of FORM RENT is its days times the daily rate, plus its trip, and the rows add up to
     the job's rent, to the cent.
+15. Exit 0 means that every warning was written.
 
 ## Other rules
 - The gap is the warmest layer less the coldest, so it also counts a surface that's warmer than the

@@ -48,7 +48,8 @@ Import the sheets as UTF-8, with the columns of names as text. A spreadsheet tha
 directly may garble an accented name, or take a pour named `1-2` for a date.
 
 It exits with 0 for a plan, 1 if some pour can't be done (and says why for each treatment), 2 for
-bad input, and 3 if the output couldn't be written.
+bad input, and 3 if the output or any warning couldn't be written. A sheet is still printed whole if
+its warnings are lost. Otherwise, what becomes of standard error doesn't change the exit code.
 
 ## Protecting a pour
 
@@ -223,6 +224,9 @@ Proved of the costs:
   Both keep to the rules for dates above, so a longer forecast, a later `earliest` or another order
   of pours may do better.
 
+Proved of the exit code: with `--csv`, it's 0 only if standard error took every warning that was
+gathered. Gathering them from the pours and sets is only tested, and so are the other exit codes.
+
 The proofs rely on these parts, which are only tested:
 - The model: a fresh pour's layers, what each face is exposed to, and the heat and age that each
   quarter hour brings. It's compared with exact solutions, a finer solver and figures worked by
@@ -233,8 +237,8 @@ The proofs rely on these parts, which are only tested:
   wasn't entered.
 - Which days and hours the crew works.
 
-The proofs start once the files are read, and stop before anything is printed. These are only tested
-too:
+The proofs about a plan start once the files are read, and stop before it's printed. These are only
+tested too:
 - Reading the files, and the defaults.
 - That a good job isn't turned away as bad input, or as too large to count in cents.
 - That a pour with warnings has just those that it deserves, with the right figures and times, and

@@ -48,19 +48,36 @@ spec fn every_warning_was_written() -> Bool {
   after report.warning_lines(_) returned lines { were_written(lines) }
 }
 
-fn output_for(options: Options) -> Text {
-  plan = Plan(read_job(options.job), read_forecast(options.weather))
-  sheet = options.csv else return report.text(plan)
+// Returns false if any was lost. `Log.line` wouldn't say.
+fn write_warnings(lines: [Text]) -> Bool {
+  claim if result { were_written(lines) }
 
-  // A spreadsheet has no place for the warnings, so they go to standard error.
-  for line in report.warning_lines(plan) {
-    Log.line("formwork: warning: {system.unquoted_line(line)}")
+  var are_written = true
+  for line in lines {
+    if Stderr.write(warning_message(line)) is not :done { are_written = false }
   }
 
-  match sheet {
+  are_written
+}
+
+data Output { text: Text, has_lost_warnings: Bool = false }
+
+fn output_for(options: Options) -> Output {
+  claim if succeeds and not result.has_lost_warnings and report.text never called {
+    every_warning_was_written()
+  }
+
+  plan = Plan(read_job(options.job), read_forecast(options.weather))
+  sheet = options.csv else return Output { text: report.text(plan) }
+
+  // A spreadsheet has no place for the warnings, so they go to standard error.
+  has_lost_warnings = not write_warnings(report.warning_lines(plan))
+  text = match sheet {
     :costs => export.costs(plan)
     :hours => export.hours(plan)
   }
+
+  Output { text, has_lost_warnings }
 }
 
 fn report_no_plan(failure: NoPlan) -> u8 {
@@ -87,8 +104,12 @@ fn main() -> u8 {
     }
   }
 
-  io.with_stdout(add => add(output)) catch e {
+  io.with_stdout(add => add(output.text)) catch e {
     return io.report(3, "formwork: the output is incomplete: {e}")
+  }
+
+  if output.has_lost_warnings {
+    return io.report(3, "formwork: a warning couldn't be written")
   }
 
   0
