@@ -1,12 +1,5 @@
 # Notes
 
-## Open questions
-- Should the warning about a longer forecast count trips? The owner asked that warnings keep their
-  rules, but that one assumes rent for every day, which breaks rule 11 once forms can go back. With
-  two walls four weeks apart, 31 days of weather gave $4,043.33 and no warning, and 32 gave
-  $3,980.00. So rule 11 was kept: a set is also warned if a choice that the forecast's end stops has
-  cost less by then, trips included, than the set's total. That adds no warning without a trip.
-
 ## Rules that must always hold
 1. Forms never come off until the weakest layer has the required strength.
 2. Forms never come off while the gap between core and surface is over the limit.
@@ -48,8 +41,7 @@
   counts as the next whole hour's.
 - A protected pour that reaches the forecast's end in its forms, with no chance of release in the
   last week, "is still in its forms when the forecast ends".
-- A pour never waits for better weather, or changes places with another. To hold one back, move its
-  `earliest` date.
+- A pour never waits for better weather, or changes places with another, and no message suggests it.
 - Concrete is placed only on working days. `move_hours` are hours on the clock, worked or not.
 - A whole day is a calendar day, or any part of one, and not a period of 24 hours.
 - A set is held from its first pour to its last release, except while it's at the yard.

@@ -168,6 +168,9 @@ cents, and temperatures are Fahrenheit. A field with a default may be left out, 
 | | `holidays` | none | Dates off |
 | | `strips_from`, `strips_until` | 0, 23 | The first and last hours at which forms may come off |
 
+Pours never wait for weather or change places. So a later `earliest` also holds back the pours that
+are listed after it on its set.
+
 ## The model
 
 Heat flows through 13 layers of a pour's thickness in steps of 15 minutes. Each layer ages at its

@@ -1,5 +1,8 @@
 # Reviews
 
+The owner has decided all ten points below. Points 1, 8 and 10 were fixed, and for the others the
+program stays as it is. README.md and NOTES.md have today's rules.
+
 ## 2027-01-08, at 6042d23 (after round trips)
 
 **No bug was found.**
