@@ -194,7 +194,10 @@ pub fn Setup.is_safe_to_bare(self, forecast: Forecast, bare: Stripped) -> Bool {
   properties = @treatment.properties()
   var section = copy bare.section
   for start in bare.hour..bare.hour + hours_watched_bare {
+    // The section follows the bare pour.
     invariant identical(section, bare.state_at(forecast, properties, 0.0, start))
+
+    // It has come to no harm so far.
     invariant every hour in bare.hour + 1..=start {
       is_unharmed(bare.state_at(forecast, properties, 0.0, hour), properties, @pour)
     }

@@ -64,6 +64,7 @@ pub fn Plan.new(job: Job, take forecast: Forecast) -> Plan {
       any at in 0..index { job.forms[at].name == set.rotation.forms.name }
     }
 
+    // Each set so far has its own cheapest rotation.
     invariant every set in sets {
       search.is_candidate(set.rotation, site, job, set.rotation.forms)
         and search.is_cheapest(set.rotation, site, job, set.rotation.forms)
