@@ -17,24 +17,52 @@ fn lab_weather(first_day: Int, last_day: Int) -> Text {
   "date,low_f,high_f,wind_mph\n{rows.join("")}"
 }
 
-fn with_tool(scene: fn()) {
-  forecast = lab_weather(4, 20)
-  files: [(Str, [u8])] = [("job", lab_job), ("weather", forecast)]
+// The scene finds the two texts in files named "job" and "weather".
+fn with_inputs(job_text: Str, weather_text: Str, scene: fn()) {
+  files: [(Str, [u8])] = [("job", job_text), ("weather", weather_text)]
   scenarios.run(main, autostart: false, files: files, scene)
+}
+
+fn with_lab(scene: fn()) { with_inputs(lab_job, lab_weather(4, 20), scene) }
+
+fn with_golden(scene: fn()) { scenarios.run(main, autostart: false, files: golden, scene) }
+
+fn golden_text(name: Str) -> Text { read_file(name) else panic("there's no such golden file") }
+
+fn expect_golden_report(name: Str) {
+  with_golden(() => {
+    stdout = golden_text("{name}.out")
+    expect run_command("{name}.json {name}.csv") == CommandResult { stdout }
+  })
+}
+
+fn expect_golden_sheet(name: Str, sheet: Str, stderr: Str = "") {
+  with_golden(() => {
+    stdout = golden_text("{name}.out")
+    expect run_command("{name}.json {name}.csv --csv {sheet}") == CommandResult { stdout, stderr }
+  })
+}
+
+fn expect_no_golden_plan(name: Str, stderr: Str) {
+  with_golden(() => {
+    expect run_command("{name}.json {name}.csv") == CommandResult { exit_code: 1, stderr }
+  })
 }
 
 fn refusal(message: Str) -> CommandResult {
   CommandResult { exit_code: 2, stderr: "formwork: {message}\n" }
 }
 
+// The report and the sheets
+
 test "a job's whole report" with scenarios {
-  with_tool(() => {
+  with_lab(() => {
     expect run_command("job weather") == CommandResult { stdout: lab_report }
   })
 }
 
 test "options that fail, or leave no time for a later pour, say so" with scenarios {
-  with_tool(() => {
+  with_lab(() => {
     write_file("weather", lab_weather(4, 9))
     lines = run_command("job weather").stdout.lines().map(line => Text(line))
     expect lines[2].ends_with("2,000.05  stuck")
@@ -44,28 +72,46 @@ test "options that fail, or leave no time for a later pour, say so" with scenari
   })
 }
 
-test "a pour outside the forecast gets reasons, and no plan" with scenarios {
-  (first_day, last_day, pour, reason) = each(
-    (5, 20, "A", "would be placed before the forecast begins, at 05:00 on its first day"),
-    (4, 6, "B", "can't be placed before the forecast ends"),
-    (4, 7, "B", "is still in its forms when the forecast ends"),
-  )
-
-  stderr = """
-    formwork: no treatment works for pour {pour}
-      mix slow, blanket none, heater none: {reason}
-      mix fast, blanket none, heater none: {reason}
+test "--csv costs has a row for each pour, and no name can run as a formula" with scenarios {
+  stdout = """
+    pour,forms,mix,blanket,heater,placed,released,rent_days,form_rent,heating,blankets,mix_extra,total
+    A,panels,fast,none,none,2027-01-04 08:00,2027-01-06 08:00,3,1200.03,0.00,0.00,74.07,1274.10
+    "B, east",panels,slow,none,none,2027-01-07 08:00,2027-01-10 10:00,4,1600.04,0.00,0.00,0.00,1600.04
+    "'=Roof","tables","slow","none","none","2027-01-05 06:00","2027-01-07 09:00","3","150.00","0.00","0.00","0.00","150.00"
 
     """
 
-  with_tool(() => {
-    write_file("weather", lab_weather(first_day, last_day))
-    expect run_command("job weather") == CommandResult { exit_code: 1, stderr }
+  with_lab(() => {
+    write_file("job", lab_job.replace(`"B"`, `"B, east"`).replace("Roof", "=Roof"))
+    expect run_command("job weather --csv costs") == CommandResult { stdout }
   })
 }
 
+test "--csv hours has each hour from placing through release" with scenarios {
+  with_lab(() => {
+    sheet = run_command("job weather --csv hours").stdout
+    lines = sheet.lines()
+    expect lines.size == 1 + 49 + 75 + 52
+    expect lines[0] == "pour,time,outside_f,coldest_f,warmest_f,gap_f,weakest_psi"
+    expect lines[1] == "A,2027-01-04 08:00,73.0,73.0,73.0,0.0,0"
+    expect lines[48] == "A,2027-01-06 07:00,73.0,73.0,73.0,0.0,1953"
+    expect lines[49] == "A,2027-01-06 08:00,73.0,73.0,73.0,0.0,2001"
+  })
+}
+
+test "--csv hours runs through the bare hour" with scenarios {
+  with_golden(() => {
+    sheet = run_command("wraps.json wraps.csv --csv hours").stdout
+    lines = sheet.lines()
+    expect lines.size == 1 + 168 + 24
+    expect lines[168].starts_with("Pier,2027-01-18 07:00,")
+  })
+}
+
+// Bad input
+
 test "bad input is refused, with the file and the place" with scenarios {
-  with_tool(() => {
+  with_lab(() => {
     expect run_command("job nowhere") == refusal(`"nowhere": no such file or folder`)
     expect run_command("job").exit_code == 2
 
@@ -82,48 +128,159 @@ test "bad input is refused, with the file and the place" with scenarios {
   })
 }
 
-test "--csv hours has each hour from placing through release" with scenarios {
-  with_tool(() => {
-    sheet = run_command("job weather --csv hours").stdout
-    lines = sheet.lines()
-    expect lines.size == 1 + 49 + 75 + 52
-    expect lines[0] == "pour,time,outside_f,coldest_f,warmest_f,gap_f,weakest_psi"
-    expect lines[1] == "A,2027-01-04 08:00,73.0,73.0,73.0,0.0,0"
-    expect lines[48] == "A,2027-01-06 07:00,73.0,73.0,73.0,0.0,1953"
-    expect lines[49] == "A,2027-01-06 08:00,73.0,73.0,73.0,0.0,2001"
+test "wraps on an unprotected pour are bad input" with scenarios {
+  with_golden(() => {
+    write_file("bad", golden_text("wraps.json").replace(`"protect": true`, `"wraps": ["R-5"]`))
+    expect run_command("bad wraps.csv")
+      == refusal(`bad: "pours[0]": wraps can only be listed if protect is true`)
   })
 }
 
-test "--csv costs has a row for each pour, and no name can run as a formula" with scenarios {
-  stdout = """
-    pour,forms,mix,blanket,heater,placed,released,rent_days,form_rent,heating,blankets,mix_extra,total
-    A,panels,fast,none,none,2027-01-04 08:00,2027-01-06 08:00,3,1200.03,0.00,0.00,74.07,1274.10
-    "B, east",panels,slow,none,none,2027-01-07 08:00,2027-01-10 10:00,4,1600.04,0.00,0.00,0.00,1600.04
-    "'=Roof","tables","slow","none","none","2027-01-05 06:00","2027-01-07 09:00","3","150.00","0.00","0.00","0.00","150.00"
+// Jobs with no plan
+
+test "a pour outside the forecast gets reasons, and no plan" with scenarios {
+  (first_day, last_day, pour, reason) = each(
+    (5, 20, "A", "would be placed before the forecast begins, at 05:00 on its first day"),
+    (4, 6, "B", "can't be placed before the forecast ends"),
+    (4, 7, "B", "is still in its forms when the forecast ends"),
+  )
+
+  stderr = """
+    formwork: no treatment works for pour {pour}
+      mix slow, blanket none, heater none: {reason}
+      mix fast, blanket none, heater none: {reason}
 
     """
 
-  with_tool(() => {
-    write_file("job", lab_job.replace(`"B"`, `"B, east"`).replace("Roof", "=Roof"))
+  with_lab(() => {
+    write_file("weather", lab_weather(first_day, last_day))
+    expect run_command("job weather") == CommandResult { exit_code: 1, stderr }
+  })
+}
+
+test "if no treatment has a safe bare week, there's no plan" with scenarios {
+  stderr = """
+    formwork: no treatment works for pour Wall
+      mix standard, blanket none, heater none, wrap none: has no safe bare week in the forecast
+      mix fast, blanket none, heater none, wrap none: has no safe bare week in the forecast
+
+    """
+
+  with_golden(() => {
+    write_file("no_week.csv", golden_text("no_week.csv").replace("2027-01-19,50,62,3\n", ""))
+    expect run_command("no_week.json no_week.csv") == CommandResult { exit_code: 1, stderr }
+  })
+}
+
+test "an unprotected pour's reasons name its wrap if any other pour is protected" with scenarios {
+  with_lab(() => {
+    write_file("job", lab_job.replace(`"Roof"`, `"Roof", "protect": true`))
+    write_file("weather", lab_weather(4, 7))
+    expect run_command("job weather").stderr
+      .ends_with("heater none, wrap none: is still in its forms when the forecast ends\n")
+  })
+}
+
+test "frost is named ahead of a gap in the hour that led up to it" with scenarios {
+  stderr = """
+    formwork: no treatment works for pour Wall
+      mix fast, blanket none, heater none, wrap none: freezes before it has 500 psi
+
+    """
+
+  expect_no_golden_plan("steel_frozen", stderr)
+}
+
+// Protection and wraps
+
+test "protecting the example's abutment prices its wrap, and ends its warning" with scenarios {
+  stdout = """
+    pour,forms,mix,blanket,heater,wrap,placed,released,bare,rent_days,form_rent,heating,blankets,mix_extra,total
+    North wall,wall panels,fast,none,none,none,2027-01-11 08:00,2027-01-12 07:00,2027-01-12 07:00,2,770.00,0.00,0.00,833.33,1603.33
+    East wall,wall panels,fast,none,none,none,2027-01-13 08:00,2027-01-14 14:00,2027-01-14 14:00,2,770.00,0.00,0.00,509.26,1279.26
+    Abutment,wall panels,standard,none,none,R-5,2027-01-15 08:00,2027-01-19 07:00,2027-01-25 07:00,5,1925.00,0.00,310.00,0.00,2235.00
+    Roof deck,deck tables,fast,R-5,none,none,2027-01-25 08:00,2027-01-26 10:00,2027-01-26 10:00,2,1225.00,0.00,560.00,1041.67,2826.67
+
+    """
+
+  protected = example_job.replace(`["standard"]`, `["standard"], "protect": true`)
+  with_inputs(protected, example_weather, () => {
     expect run_command("job weather --csv costs") == CommandResult { stdout }
   })
 }
 
-test "warnings end the report, or go to standard error beside a spreadsheet" with scenarios {
-  warning = "Abutment: if left bare, the gap reaches 50.8 F on Wed 2027-01-20 05:30\n"
-  files: [(Str, [u8])] = [("job", example_job), ("weather", example_weather)]
-  scenarios.run(main, autostart: false, files: files, () => {
-    expect run_command("job weather").stdout.ends_with("\nWARNINGS\n{warning}")
-    expect run_command("job weather --csv costs").stderr == "formwork: warning: {warning}"
+test "a job whose pours say that they aren't protected prints no wraps" with scenarios {
+  with_lab(() => {
+    write_file("job", lab_job.replace(`"Roof"`, `"Roof", "protect": false`))
+    expect run_command("job weather") == CommandResult { stdout: lab_report }
   })
 }
 
-fn golden_text(name: Str) -> Text { read_file(name) else panic("there's no such golden file") }
+test "each blanket is priced with each wrap, and a wrap frees the forms" with scenarios {
+  expect_golden_report("wraps")
+}
 
-fn expect_golden_report(name: Str) {
-  scenarios.run(main, autostart: false, files: golden, () => {
-    stdout = golden_text("{name}.out")
-    expect run_command("{name}.json {name}.csv") == CommandResult { stdout }
+test "a heater is paid for while a pour waits in its forms, and not in a wrap" with scenarios {
+  expect_golden_sheet("heated", "costs")
+}
+
+test "a protected pour stays covered until it would have 500 psi before it froze" with scenarios {
+  expect_golden_sheet("slow_curb", "hours")
+}
+
+test "a thick block passes its gap unless well covered, and is warned of heat" with scenarios {
+  expect_golden_report("block")
+}
+
+test "a thin wall stays wrapped if, bare, it would pass its gap between hours" with scenarios {
+  expect_golden_report("thin_protected")
+}
+
+test "a gap between hours in its forms rules out a protected pour's treatment" with scenarios {
+  expect_golden_report("steel_protected")
+}
+
+// Trips and FORM RENT
+
+test "a set goes back if its trip is a cent under the idle rent, and not if equal" with scenarios {
+  expect_golden_sheet("equal_trip", "costs")
+}
+
+test "a trip counts when the plan is chosen" with scenarios {
+  expect_golden_sheet("sent_or_kept", "costs")
+}
+
+test "days spent moving the forms are idle too, and a trip delays nothing" with scenarios {
+  expect_golden_sheet("moving_trip", "costs")
+}
+
+test "a trip doesn't wait for a wrap, and a set with no round_trip shows 0.00" with scenarios {
+  expect_golden_report("wrapped_trip")
+}
+
+test "FORM RENT has a row for each stretch on rent, with the trip before it" with scenarios {
+  expect_golden_report(each("two_walls", "free_trip"))
+}
+
+test "FORM RENT shows trips even if none is taken" with scenarios {
+  expect_golden_report("dear_trip")
+}
+
+test "FORM RENT shows trips even if only a set with no pours has a round_trip" with scenarios {
+  with_lab(() => {
+    write_file("job", lab_job.replace(`"spare"`, `"spare", "round_trip": 0`))
+    printed = run_command("job weather").stdout
+    expect printed.contains("Per day  Trip      Rent\n") and not printed.contains("spare")
+  })
+}
+
+// A pour's warnings
+
+test "warnings end the report, or go to standard error beside a spreadsheet" with scenarios {
+  warning = "Abutment: if left bare, the gap reaches 50.8 F on Wed 2027-01-20 05:30\n"
+  with_inputs(example_job, example_weather, () => {
+    expect run_command("job weather").stdout.ends_with("\nWARNINGS\n{warning}")
+    expect run_command("job weather --csv costs").stderr == "formwork: warning: {warning}"
   })
 }
 
@@ -135,11 +292,30 @@ test "a forecast that ends 168 hours after release is enough, and 167 isn't" wit
   expect_golden_report("week")
 }
 
+test "a gap between hours brings a warning, whether bare or in the forms" with scenarios {
+  expect_golden_report(each("thin_bare", "steel"))
+}
+
+test "a wall that only passes 160 F once it's bare is warned of that" with scenarios {
+  expect_golden_report("hot_wall")
+}
+
+test "a protected wall is warned of 160 F once it's bare, and isn't ruled out" with scenarios {
+  warning = "Wall: the concrete passes 160 F, reaching 167.3 F on Mon 2027-01-11 18:00\n"
+  expect_golden_sheet("hot_protected", "costs", stderr: "formwork: warning: {warning}")
+}
+
+test "one warning gives the highest heat, covered or bare, that's in the forecast" with scenarios {
+  expect_golden_report("hot_thick")
+}
+
+// The warning about a longer forecast
+
 test "a sheet whose cost a short forecast has raised comes with a warning" with scenarios {
   unwatched =
     "formwork: warning: Wall: the forecast ends too soon to check the week after release\n"
   costly = "formwork: warning: panels: a longer forecast may allow a cheaper plan\n"
-  scenarios.run(main, autostart: false, files: golden, () => {
+  with_golden(() => {
     expect run_command("wall.json wall.csv --csv costs")
       == CommandResult { stdout: golden_text("wall.out"), stderr: unwatched + costly }
     expect run_command("wall.json wall.csv --csv hours").stderr == unwatched + costly
@@ -163,143 +339,14 @@ test "a set is warned if a choice leaves no time to place a later pour" with sce
   expect_golden_report("stuck")
 }
 
-test "rent to the forecast's end that's too large to count doesn't refuse the job" with scenarios {
-  scenarios.run(main, autostart: false, files: golden, () => {
-    dear = golden_text("wall.json").replace(`day": 50`, `day": 40000000000000000`)
-    write_file("wall.json", dear)
-    ran = run_command("wall.json wall.csv --csv costs")
-    expect ran.exit_code == 0 and ran.stdout.ends_with(",80000000000000555.56\n")
-    expect not ran.stderr.contains("cheaper")
-  })
-}
-
 test "a choice with no safe bare week is ruled out, and brings the warning of cost" with scenarios {
   expect_golden_report("no_week")
-}
-
-test "if no treatment has a safe bare week, there's no plan" with scenarios {
-  stderr = """
-    formwork: no treatment works for pour Wall
-      mix standard, blanket none, heater none, wrap none: has no safe bare week in the forecast
-      mix fast, blanket none, heater none, wrap none: has no safe bare week in the forecast
-
-    """
-
-  scenarios.run(main, autostart: false, files: golden, () => {
-    write_file("no_week.csv", golden_text("no_week.csv").replace("2027-01-19,50,62,3\n", ""))
-    expect run_command("no_week.json no_week.csv") == CommandResult { exit_code: 1, stderr }
-  })
-}
-
-test "an unprotected pour's reasons name its wrap if any other pour is protected" with scenarios {
-  with_tool(() => {
-    write_file("job", lab_job.replace(`"Roof"`, `"Roof", "protect": true`))
-    write_file("weather", lab_weather(4, 7))
-    expect run_command("job weather").stderr
-      .ends_with("heater none, wrap none: is still in its forms when the forecast ends\n")
-  })
-}
-
-test "a job whose pours say that they aren't protected prints no wraps" with scenarios {
-  with_tool(() => {
-    write_file("job", lab_job.replace(`"Roof"`, `"Roof", "protect": false`))
-    expect run_command("job weather") == CommandResult { stdout: lab_report }
-  })
-}
-
-test "protecting the example's abutment prices its wrap, and ends its warning" with scenarios {
-  stdout = """
-    pour,forms,mix,blanket,heater,wrap,placed,released,bare,rent_days,form_rent,heating,blankets,mix_extra,total
-    North wall,wall panels,fast,none,none,none,2027-01-11 08:00,2027-01-12 07:00,2027-01-12 07:00,2,770.00,0.00,0.00,833.33,1603.33
-    East wall,wall panels,fast,none,none,none,2027-01-13 08:00,2027-01-14 14:00,2027-01-14 14:00,2,770.00,0.00,0.00,509.26,1279.26
-    Abutment,wall panels,standard,none,none,R-5,2027-01-15 08:00,2027-01-19 07:00,2027-01-25 07:00,5,1925.00,0.00,310.00,0.00,2235.00
-    Roof deck,deck tables,fast,R-5,none,none,2027-01-25 08:00,2027-01-26 10:00,2027-01-26 10:00,2,1225.00,0.00,560.00,1041.67,2826.67
-
-    """
-
-  protected = example_job.replace(`["standard"]`, `["standard"], "protect": true`)
-  files: [(Str, [u8])] = [("job", protected), ("weather", example_weather)]
-  scenarios.run(main, autostart: false, files: files, () => {
-    expect run_command("job weather --csv costs") == CommandResult { stdout }
-  })
-}
-
-test "each blanket is priced with each wrap, and a wrap frees the forms" with scenarios {
-  expect_golden_report("wraps")
-}
-
-test "a thick block passes its gap unless well covered, and is warned of heat" with scenarios {
-  expect_golden_report("block")
-}
-
-fn expect_golden_sheet(name: Str, sheet: Str) {
-  scenarios.run(main, autostart: false, files: golden, () => {
-    stdout = golden_text("{name}.out")
-    expect run_command("{name}.json {name}.csv --csv {sheet}") == CommandResult { stdout }
-  })
-}
-
-test "a heater is paid for while a pour waits in its forms, and not in a wrap" with scenarios {
-  expect_golden_sheet("heated", "costs")
-}
-
-test "a protected pour stays covered until it would have 500 psi before it froze" with scenarios {
-  expect_golden_sheet("slow_curb", "hours")
-}
-
-test "--csv hours runs through the bare hour" with scenarios {
-  scenarios.run(main, autostart: false, files: golden, () => {
-    sheet = run_command("wraps.json wraps.csv --csv hours").stdout
-    lines = sheet.lines()
-    expect lines.size == 1 + 168 + 24
-    expect lines[168].starts_with("Pier,2027-01-18 07:00,")
-  })
-}
-
-test "wraps on an unprotected pour are bad input" with scenarios {
-  scenarios.run(main, autostart: false, files: golden, () => {
-    write_file("bad", golden_text("wraps.json").replace(`"protect": true`, `"wraps": ["R-5"]`))
-    expect run_command("bad wraps.csv")
-      == refusal(`bad: "pours[0]": wraps can only be listed if protect is true`)
-  })
-}
-
-test "a set goes back if its trip is a cent under the idle rent, and not if equal" with scenarios {
-  expect_golden_sheet("equal_trip", "costs")
-}
-
-test "a trip counts when the plan is chosen" with scenarios {
-  expect_golden_sheet("sent_or_kept", "costs")
-}
-
-test "days spent moving the forms are idle too, and a trip delays nothing" with scenarios {
-  expect_golden_sheet("moving_trip", "costs")
-}
-
-test "FORM RENT has a row for each stretch on rent, with the trip before it" with scenarios {
-  expect_golden_report(each("two_walls", "free_trip"))
-}
-
-test "a trip doesn't wait for a wrap, and a set with no round_trip shows 0.00" with scenarios {
-  expect_golden_report("wrapped_trip")
-}
-
-test "FORM RENT shows trips even if none is taken" with scenarios {
-  expect_golden_report("dear_trip")
-}
-
-test "FORM RENT shows trips even if only a set with no pours has a round_trip" with scenarios {
-  with_tool(() => {
-    write_file("job", lab_job.replace(`"spare"`, `"spare", "round_trip": 0`))
-    printed = run_command("job weather").stdout
-    expect printed.contains("Per day  Trip      Rent\n") and not printed.contains("spare")
-  })
 }
 
 // Rent for all 31 days would be 11,935.00. But the slow mix, which needs one more day of forecast,
 // has cost only 1,540.00 + 900.00 + 3 x 385.00 when that ends.
 test "a set is warned if a trip leaves a stopped choice room to be cheaper" with scenarios {
-  scenarios.run(main, autostart: false, files: golden, () => {
+  with_golden(() => {
     write_file("short", golden_text("two_walls.csv").cut_text("2027-04-01").0)
     short = run_command("two_walls.json short").stdout
     expect short.contains("  4,043.33\n")
@@ -315,51 +362,19 @@ test "a set is warned if a trip leaves a stopped choice room to be cheaper" with
 // does.
 test "a set with a trip isn't warned if a stopped choice has already cost as much" with scenarios {
   (extra, is_warned) = each(("3.85", false), ("3.86", true))
-  scenarios.run(main, autostart: false, files: golden, () => {
+  with_golden(() => {
     write_file("job", golden_text("two_walls.json").replace("18.75", extra).replace("1200", "2700"))
     write_file("short", golden_text("two_walls.csv").cut_text("2027-04-01").0)
     expect run_command("job short").stdout.contains("cheaper") == is_warned
   })
 }
 
-test "a thin wall stays wrapped if, bare, it would pass its gap between hours" with scenarios {
-  expect_golden_report("thin_protected")
-}
-
-test "a gap between hours brings a warning, whether bare or in the forms" with scenarios {
-  expect_golden_report(each("thin_bare", "steel"))
-}
-
-test "a gap between hours in its forms rules out a protected pour's treatment" with scenarios {
-  expect_golden_report("steel_protected")
-}
-
-test "frost is named ahead of a gap in the hour that led up to it" with scenarios {
-  stderr = """
-    formwork: no treatment works for pour Wall
-      mix fast, blanket none, heater none, wrap none: freezes before it has 500 psi
-
-    """
-
-  scenarios.run(main, autostart: false, files: golden, () => {
-    expect run_command("steel_frozen.json steel_frozen.csv")
-      == CommandResult { exit_code: 1, stderr }
+test "rent to the forecast's end that's too large to count doesn't refuse the job" with scenarios {
+  with_golden(() => {
+    dear = golden_text("wall.json").replace(`day": 50`, `day": 40000000000000000`)
+    write_file("wall.json", dear)
+    ran = run_command("wall.json wall.csv --csv costs")
+    expect ran.exit_code == 0 and ran.stdout.ends_with(",80000000000000555.56\n")
+    expect not ran.stderr.contains("cheaper")
   })
-}
-
-test "a wall that only passes 160 F once it's bare is warned of that" with scenarios {
-  expect_golden_report("hot_wall")
-}
-
-test "a protected wall is warned of 160 F once it's bare, and isn't ruled out" with scenarios {
-  warning = "Wall: the concrete passes 160 F, reaching 167.3 F on Mon 2027-01-11 18:00\n"
-  scenarios.run(main, autostart: false, files: golden, () => {
-    stdout = golden_text("hot_protected.out")
-    expect run_command("hot_protected.json hot_protected.csv --csv costs")
-      == CommandResult { stdout, stderr: "formwork: warning: {warning}" }
-  })
-}
-
-test "one warning gives the highest heat, covered or bare, that's in the forecast" with scenarios {
-  expect_golden_report("hot_thick")
 }
