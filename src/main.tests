@@ -72,6 +72,18 @@ test "options that fail, or leave no time for a later pour, say so" with scenari
   })
 }
 
+test "a mix that's 1 psi too weak is ruled out, and another uses its own figures" with scenarios {
+  expect_golden_report("weak_mix")
+}
+
+test "sets are printed in the order listed, each with its pours in that order" with scenarios {
+  expect_golden_report("sets_in_order")
+}
+
+test "a tie goes by the order of the job's lists, and not of the pour's" with scenarios {
+  expect_golden_sheet("all_free", "costs")
+}
+
 test "--csv costs has a row for each pour, and no name can run as a formula" with scenarios {
   stdout = """
     pour,forms,mix,blanket,heater,placed,released,rent_days,form_rent,heating,blankets,mix_extra,total
@@ -106,6 +118,10 @@ test "--csv hours runs through the bare hour" with scenarios {
     expect lines.size == 1 + 168 + 24
     expect lines[168].starts_with("Pier,2027-01-18 07:00,")
   })
+}
+
+test "--csv hours follows a deck out of its heater and into its wrap" with scenarios {
+  expect_golden_sheet("wrapped_deck", "hours")
 }
 
 // Bad input
@@ -158,6 +174,17 @@ test "a pour outside the forecast gets reasons, and no plan" with scenarios {
   })
 }
 
+test "a pour at 04:00 on the forecast's first day is too early" with scenarios {
+  reason = "would be placed before the forecast begins, at 05:00 on its first day"
+  stderr = """
+    formwork: no treatment works for pour Wall
+      mix standard, blanket none, heater none: {reason}
+
+    """
+
+  expect_no_golden_plan("before_dawn", stderr)
+}
+
 test "if no treatment has a safe bare week, there's no plan" with scenarios {
   stderr = """
     formwork: no treatment works for pour Wall
@@ -179,6 +206,16 @@ test "an unprotected pour's reasons name its wrap if any other pour is protected
     expect run_command("job weather").stderr
       .ends_with("heater none, wrap none: is still in its forms when the forecast ends\n")
   })
+}
+
+test "a pour with no working day left stops the job, though another set has a plan" with scenarios {
+  stderr = """
+    formwork: no treatment works for pour Wall
+      mix standard, blanket none, heater none, wrap none: can't be placed before the forecast ends
+
+    """
+
+  expect_no_golden_plan("too_late", stderr)
 }
 
 test "frost is named ahead of a gap in the hour that led up to it" with scenarios {
@@ -284,6 +321,10 @@ test "warnings end the report, or go to standard error beside a spreadsheet" wit
   })
 }
 
+test "a pour with all five warnings gets them in order" with scenarios {
+  expect_golden_report("every_warning")
+}
+
 test "a cold front two days after release brings a warning of the gap, or of frost" with scenarios {
   expect_golden_report(each("pier", "curb"))
 }
@@ -367,6 +408,12 @@ test "a set with a trip isn't warned if a stopped choice has already cost as muc
     write_file("short", golden_text("two_walls.csv").cut_text("2027-04-01").0)
     expect run_command("job short").stdout.contains("cheaper") == is_warned
   })
+}
+
+// A's stopped choice has cost less than its total, though rent to the end is more. B's has cost
+// more, though that rent is less. Neither is less for C.
+test "rent alone can bring the warning, and so can a stopped choice's cost alone" with scenarios {
+  expect_golden_report("three_sets")
 }
 
 test "rent to the forecast's end that's too large to count doesn't refuse the job" with scenarios {
