@@ -550,6 +550,21 @@ test "a choice that the report doesn't show can bring the warning of cost" {
   expect warns_of_cost(planned)
 }
 
+// The slow mix is so dear that two pours of it can't be added up. Only that choice is stopped,
+// since it alone leaves the third wall too little time.
+test "a stopped choice whose cost is too large to count still brings the warning by its rent" {
+  slow = job.PricedMix { ..untreated().mix, extra_per_yard: 70_000_000_000_000_000 }
+  strength: mix.Curve = [mix.LabResult { days: 1.0, psi: 9000.0 }]
+  properties = format.Flat(mix.Mix { ..slow.properties.value, strength })
+  fast = job.PricedMix { name: "fast", extra_per_yard: 1, properties }
+  early = Pour { ..wall(), thickness_in: 240, area_sq_ft: 1, max_gap_f: 200.0 }
+  last = Pour { ..early, mixes: some(["fast"]) }
+  forms = FormSet { ..panels(), rent_per_day: 0 }
+  walls = Job { forms: [forms], mixes: [slow, fast], pours: [early, early, last] }
+  (days, is_warned) = each((5, true), (6, false))
+  expect warns_of_cost(plan.Plan(walls, first_days_of([:mild, :mild], days))) == is_warned
+}
+
 test "a pour pays for speed if that gets the next one in ahead of a cold snap" {
   site = Site { forecast: forecast_of([:cool, :mild, :bitter, :bitter]), crew: Crew {} }
   forms = FormSet { ..panels(), rent_per_day: 10 }
