@@ -11,7 +11,7 @@ import ./plan { Plan }
 import ./rotation { Booking }
 import ./search { Comparison }
 import ./section { Section }
-import ./warnings
+import ./warnings { Warning }
 
 // Wraps and bare hours are shown for every pour if the job protects any, and otherwise for none.
 pub data Layout { shows_wraps: Bool }
@@ -52,17 +52,20 @@ pub fn warning_lines(plan: Plan) -> List<Text> {
   for set in plan.sets {
     for booking in set.rotation.bookings {
       for warning in warnings.for_booking(plan.site.forecast, set.rotation.forms, booking) {
-        lines.push("{printf.replace_control_chars(booking.pour.name)}: {warning}")
+        lines.push(warning_line(booking.pour.name, warning))
       }
     }
 
-    if warnings.may_get_cheaper(set) {
-      name = printf.replace_control_chars(set.rotation.forms.name)
-      lines.push("{name}: a longer forecast may allow a cheaper plan")
+    for warning in warnings.for_set(set) {
+      lines.push(warning_line(set.rotation.forms.name, warning))
     }
   }
 
   lines
+}
+
+fn warning_line(name: Str, warning: Warning) -> Text {
+  "{printf.replace_control_chars(name)}: {warning}"
 }
 
 const legend = """

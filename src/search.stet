@@ -3,8 +3,9 @@
 // A pour's cheapest treatment may push the next pour into a weekend or a cold snap, so they can't
 // be chosen one at a time. But later pours depend only on the hour at which the forms are freed. So
 // a forward pass finds each hour at which that can happen, a backward pass finds the least that
-// the remaining pours cost from there, and a last pass books the best treatments.
-part proofs/search, proofs/trips
+// the remaining pours cost from there, and a third pass books the best treatments. A fourth, in
+// longer_forecast.stet, decides whether more days of weather may allow a cheaper plan.
+part longer_forecast, proofs/search, proofs/trips
 
 import parallel
 import ./bill { Bill }
@@ -23,14 +24,10 @@ pub type Outcome = works(Quote) | refused(Refusal)
 // What each treatment would have done for one pour, after the pours before it went as planned.
 pub data Comparison { options: List<(Treatment, Outcome)>, chosen: Size, least: Price }
 
-// There's a comparison for each of the rotation's bookings. If the forecast's end stopped any
-// choices of treatments, even ones that are in no comparison, each of them would hold the forms
-// until `cut_short_at` at least, and cost `cut_short_cost` at least, if that can be counted.
 pub data Solution {
   rotation: Rotation,
-  comparisons: List<Comparison>,
-  cut_short_at: Hour?,
-  cut_short_cost: Price?,
+  comparisons: List<Comparison>,  // one for each of the rotation's bookings
+  may_get_cheaper: Bool,          // with a longer forecast
 }
 
 // No choice of treatments gets this pour out of its forms. The refusals are those for the earliest
@@ -50,9 +47,6 @@ type Stage {
   // For each hour at which it may be released, the least that the later pours cost, if they can be
   // done.
   later_costs: Map<Hour, Price> = Map(),
-  // For each choice that the forecast's end stops at this pour, how long it's sure to hold the
-  // forms.
-  cut_short_at: List<Hour> = [],
 }
   // A saved trial is never for another hour or treatment.
   claim every placed, trials in @trials {
@@ -91,7 +85,9 @@ pub fn cheapest(site: Site, job: Job, forms: FormSet) -> Solution {
 
   var stages = explore(site, job, forms)
   find_later_costs(edit stages)
-  book_best(site, job, forms, stages)
+  (rotation, comparisons) = book_best(site, job, forms, stages)
+  may_get_cheaper = leaves_room_to_save(stages, rotation)
+  Solution { rotation, comparisons, may_get_cheaper }
 }
 
 fn explore(site: Site, job: Job, forms: FormSet) -> List<Stage> {
@@ -143,33 +139,15 @@ fn Stage.new(site: Site, job: Job, forms: FormSet, pour: Pour, freed_hours: [Hou
 }
 
 fn Stage.run_trials(edit self, freed: Hour?) {
-  claim identical(self, Stage { ..old self, trials: @trials, cut_short_at: @cut_short_at })
+  claim identical(self, Stage { ..old self, trials: @trials })
   claim @has_tried(freed)
   claim every hour: Hour {
     if may_end_at(old @trials, hour) { may_end_at(@trials, hour) }
   }
 
-  placed = rotation.placing_hour(@site, @forms, @pour, freed) catch _ {
-    @cut_short_at.push(@site.forecast.last_hour())
-    return
-  }
-
+  placed = rotation.placing_hour(@site, @forms, @pour, freed) catch _ { return }
   if @trials.has(placed) { return }
-  trials = parallel.map(@treatments, treatment => @trial(treatment, placed))
-  @cut_short_at.extend(trials.filter_map(trial => {
-    if trial is :refused(refusal) { held_until(refusal, @site) } else { none }
-  }))
-
-  @trials[placed] = trials
-}
-
-// If the forecast's end stopped a pour, the hour until which it's sure to hold the forms.
-fn held_until(refusal: Refusal, site: Site) -> Hour? {
-  match refusal {
-    :after_forecast | :still_in_forms => site.forecast.last_hour()
-    :no_safe_week(in_forms_until) => in_forms_until
-    :weak_mix | :freezes | :passes_gap | :before_forecast => none
-  }
+  @trials[placed] = parallel.map(@treatments, treatment => @trial(treatment, placed))
 }
 
 fn Stage.trial(self, treatment: Treatment, placed: Hour) -> Trial {
@@ -247,90 +225,51 @@ fn least_costs(next: read Stage?, hours: [Hour]) -> Map<Hour, Price> {
   costs
 }
 
-fn book_best(site: Site, job: Job, forms: FormSet, stages: [Stage]) -> Solution {
+fn book_best(
+  site: Site,
+  job: Job,
+  forms: FormSet,
+  stages: [Stage],
+) -> (Rotation, List<Comparison>) {
   proved require stages.size == job.pours_on(forms).size and are_for(stages, site, job, forms)
   proved require are_explored(stages) and are_priced(stages)
 
-  claim if succeeds { is_candidate(result.rotation, site, job, forms) }
-  claim if succeeds { is_cheapest(result.rotation, site, job, forms) }
+  claim if succeeds { is_candidate(result.0, site, job, forms) }
+  claim if succeeds { is_cheapest(result.0, site, job, forms) }
 
-  cut_short_at = stages.flat_map(stage => stage.cut_short_at).min()
-  var solution = Solution {
-    rotation: Rotation(site, forms),
-    comparisons: [],
-    cut_short_at,
-    cut_short_cost: least_cost_cut_short(stages),
-  }
-
+  var booked = Rotation(site, forms), comparisons = List<Comparison>()
   spec var least: Price = 0
   for index, stage in stages {
-    invariant identical(solution.rotation.pours(), job.pours_on(forms)[..index])
-    invariant every booking in solution.rotation.bookings {
-      job.offers(booking.pour, booking.treatment)
-    }
+    invariant identical(booked.pours(), job.pours_on(forms)[..index])
+    invariant every booking in booked.bookings { job.offers(booking.pour, booking.treatment) }
 
-    invariant may_be_freed(stages, index, freed_by(solution.rotation.bookings))
+    invariant may_be_freed(stages, index, freed_by(booked.bookings))
     invariant index == 0 or stages[0].is_least(least, none)
-    invariant if freed_by(solution.rotation.bookings) is some(hour) {
+    invariant if freed_by(booked.bookings) is some(hour) {
       index > 0
         and stages[index - 1].later_costs.get(hour) is some(later)
-        and cents_for(solution.rotation.bookings) + later.units <= least.units
+        and cents_for(booked.bookings) + later.units <= least.units
     }
 
-    comparison = stage.compare(solution.rotation.freed())
+    comparison = stage.compare(booked.freed())
     spec least = if index == 0 { comparison.least } else { least }
     prove index == 0 or is_priced(stages, index - 1)
-    prove stage.has_tried(solution.rotation.freed())
-    solution.rotation.book(site, stage.pour, stage.treatments[comparison.chosen]) catch Refusal(_) {
+    prove stage.has_tried(booked.freed())
+    booked.book(site, stage.pour, stage.treatments[comparison.chosen]) catch Refusal(_) {
       panic("this treatment worked in its trial")
     }
 
-    solution.comparisons.push(comparison)
+    comparisons.push(comparison)
   }
 
-  prove cents_for(solution.rotation.bookings) <= least.units
+  prove cents_for(booked.bookings) <= least.units
   prove every rival: Rotation {
     if is_candidate(rival, site, job, forms) { least.units <= cents_for(rival.bookings) }
   } by {
     if stages.size > 0 { costs_no_less(stages, rival, site, job, forms, 0, least) }
   }
 
-  solution
-}
-
-// Of the choices that the forecast's end stops, the least that one has cost by then. A choice whose
-// cost is too large to count can't be cheaper than the plan, so it's passed over.
-fn least_cost_cut_short(stages: [Stage]) -> Price? {
-  var costs = List<Price>(), least_spent: Map<Hour?, Price> = Map.of_pairs([(none, 0)])
-  for stage in stages {
-    for freed, spent in replace(edit least_spent, Map()) {
-      for index, outcome in stage.outcomes(freed) {
-        charges = match outcome {
-          :works(quote) => quote.bill
-          :refused(refusal) => stage.bill_cut_short(index, freed, refusal) else continue
-        }
-
-        cost = bill.add(spent, charges.total) catch _ { continue }
-        if outcome is :works(quote) {
-          edit least = least_spent.get_or_insert(quote.released, cost)
-          least = min(least, cost)
-        } else {
-          costs.push(cost)
-        }
-      }
-    }
-  }
-
-  costs.min()
-}
-
-// If the forecast's end stopped this treatment, its bill until then, with no fuel. A pour that
-// wasn't placed is billed as if placed at the last hour, since no later placing costs less.
-fn Stage.bill_cut_short(self, index: Size, freed: Hour?, refusal: Refusal) -> Bill? {
-  until = try held_until(refusal, @site)
-  placed = rotation.placing_hour(@site, @forms, @pour, freed) catch _ { until }
-  usage = rotation.usage(@forms, freed, placed, until, until, 0)
-  bill.for_pour(@pour, @forms, @treatments[index], usage) catch _ { return none }
+  (booked, comparisons)
 }
 
 // Returns the best outcome's cost, release and index, which is also the order that they rank in.

@@ -27,6 +27,7 @@ pub type Warning =
   | gap_when_bare(Reading)
   | frost_when_bare(hour: Hour)
   | forecast_ends
+  | may_get_cheaper
 
 pub Warning is Shown {
   fn text(self) -> Text {
@@ -37,8 +38,13 @@ pub Warning is Shown {
       :frost_when_bare(hour) =>
         "if left bare, it freezes with under 500 psi on {calendar.describe(hour)}"
       :forecast_ends => "the forecast ends too soon to check the week after release"
+      :may_get_cheaper => "a longer forecast may allow a cheaper plan"
     }
   }
+}
+
+pub fn for_set(set: Solution) -> List<Warning> {
+  if set.may_get_cheaper { [:may_get_cheaper] } else { [] }
 }
 
 spec fn is_safe_bare(forecast: Forecast, booking: Booking, hour: Int) -> Bool {
@@ -122,17 +128,4 @@ fn gaps_through(snapshot: Snapshot) -> List<Reading> {
   })
 
   earlier + [Reading { degrees: snapshot.section.gap_f(), hour: snapshot.hour }]
-}
-
-// A choice that the forecast's end stopped would pay rent through the day that it's known to hold
-// the forms. So it can only turn out cheaper if that rent is less than the plan's total for the
-// set. A choice that sends the forms back pays less than that rent, so its own cost is tried too.
-pub fn may_get_cheaper(set: Solution) -> Bool {
-  held_until = set.cut_short_at else return false
-  days = calendar.day_of(held_until) - calendar.day_of(set.rotation.bookings[0].placed) + 1
-
-  // This may be too large for a Price, which mustn't refuse a job that will never pay it.
-  rent_cents = i128(set.rotation.forms.rent_per_day.units) * days
-  total = set.rotation.sums().total
-  rent_cents < total.units or (set.cut_short_cost is some(cost) and cost < total)
 }

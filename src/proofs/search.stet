@@ -1,6 +1,6 @@
 // Why the search finds the cheapest rotation. Any rival's releases are among the hours that the
 // forward pass found (`is_reached`), and from each of those, the backward pass recorded no more
-// than the rival goes on to pay (`costs_no_less`). The last pass pays just what was recorded.
+// than the rival goes on to pay (`costs_no_less`). The third pass pays just what was recorded.
 part of search
 
 // The release, the bare hour and the fuel, or none if the treatment is ruled out. Only claims call
