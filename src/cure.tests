@@ -1,6 +1,9 @@
 import format { Flat }
 import ./job { PricedMix }
-import ./samples { burner, january_at, panels, quilt, standard_mix, steady, untreated, wall }
+import ./samples {
+  burner, day_shift, january_at, monday_to_friday, panels, quilt, standard_mix, steady, untreated,
+  wall,
+}
 
 // Places the pour on Monday the 4th at 08:00.
 fn cured(air_f: F64, pour: Pour, treatment: Treatment, crew: Crew = Crew {}) -> Release {
@@ -31,7 +34,7 @@ test "at the lab's temperature, forms come off in the first hour that the lab's 
 }
 
 test "concrete that's ready on Saturday waits for the crew" {
-  crew = Crew { days: [:mon, :tue, :wed, :thu, :fri], strips_from: 7, strips_until: 15 }
+  crew = day_shift(monday_to_friday)
   expect cured_as_in_lab(2599.0).hour == january_at(9, 8)
   expect cured_as_in_lab(2599.0, crew).hour == january_at(11, 7)
 }
@@ -287,7 +290,7 @@ test "a wall that has just the lab's strength on Friday isn't left on rent until
   treatment = Treatment { ..untreated(), mix: PricedMix { name: "inert", properties: Flat(inert) } }
   pour = Pour { ..wall(), thickness_in: each(6, 8, 10, 12), placed_f: 73.0, required_psi: 2200.0 }
   forms = panels()
-  crew = Crew { days: [:mon, :tue, :wed, :thu, :fri], strips_from: 7, strips_until: 15 }
+  crew = day_shift(monday_to_friday)
   site = Site { forecast: steady(73.0), crew }
   expect release(site, Setup { pour, forms, treatment }, january_at(5, 15)).hour
     == january_at(8, 15)

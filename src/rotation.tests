@@ -3,7 +3,7 @@ import ./samples { january, january_at, panels, steady, untreated, wall }
 
 fn weekday_site() -> Site {
   crew = Crew {
-    days: [:mon, :tue, :wed, :thu, :fri],
+    days: samples.monday_to_friday,
     holidays: [january(18)],
     strips_from: 7,
     strips_until: 7,

@@ -1,7 +1,7 @@
 // Values that the tests of several modules share.
 import format { Flat }
 import time { Date }
-import ./calendar { Hour, HourOfDay }
+import ./calendar { Crew, Hour, HourOfDay, Workweek }
 import ./job { Blanket, FormSet, Heater, Pour, PricedMix, Rental, Treatment }
 import ./mix { LabResult, Mix }
 import ./weather { DailyWeather, Fahrenheit, Forecast }
@@ -13,6 +13,15 @@ pub fn january(day: Int) -> Date { Date.of(2027, 1, day) else panic("January has
 
 pub fn january_at(day: Int, hour_of_day: HourOfDay) -> Hour {
   calendar.hour_on(january(day).day_number(), hour_of_day)
+}
+
+pub const monday_to_friday: Workweek = [:mon, :tue, :wed, :thu, :fri]
+
+// A crew that strips forms from 07:00 through 15:00.
+pub fn day_shift(days: Workweek) -> Crew { Crew { days, strips_from: 7, strips_until: 15 } }
+
+pub fn workweek(has_weekends: Bool) -> Workweek {
+  if has_weekends { monday_to_friday } else { Crew {}.days }
 }
 
 pub fn is_near(actual: F64, expected: F64, tolerance: F64) -> Bool {

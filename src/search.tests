@@ -4,7 +4,7 @@ import ./job { Shape }
 import ./mix
 import ./plan
 import ./report
-import ./samples { burner, january, panels, quilt, steady, untreated, wall }
+import ./samples { burner, day_shift, january, panels, quilt, steady, untreated, wall, workweek }
 import ./weather { DailyWeather, Forecast }
 
 fn job_of(pours: [Pour], forms: FormSet = panels()) -> Job {
@@ -60,7 +60,7 @@ test "the search finds the least cost that trying everything does" (
   has_weekends: Bool,
 ) {
   set_time_limit(120s)
-  crew = if has_weekends { Crew { days: [:mon, :tue, :wed, :thu, :fri] } } else { Crew {} }
+  crew = Crew { days: workweek(has_weekends) }
   site = Site { forecast: forecast_of(spells), crew }
   forms = FormSet { ..panels(), rent_per_day: job.Usd(rent), move_hours }
   drawn = job_of(pours.map(each_pour => each_pour.pour()), forms)
@@ -204,7 +204,7 @@ test "at any prices, the report's choices and its Job column are what trying eve
   has_weekends: Bool,
 ) {
   set_time_limit(120s)
-  crew = if has_weekends { Crew { days: [:mon, :tue, :wed, :thu, :fri] } } else { Crew {} }
+  crew = Crew { days: workweek(has_weekends) }
   expect_report_as_by_trying_all(priced_job(pours, costs, move_hours * 4, crew), spells)
 }
 
@@ -230,7 +230,7 @@ test "unless a plan warns of it, no longer forecast lowers its total" (
   has_weekends: Bool,
 ) {
   set_time_limit(120s)
-  crew = if has_weekends { Crew { days: [:mon, :tue, :wed, :thu, :fri] } } else { Crew {} }
+  crew = Crew { days: workweek(has_weekends) }
   plans = plans_by_length(priced_job(pours, costs, move_hours * 4, crew), spells)
   for index, shorter in plans {
     expect warns_of_cost(shorter)
@@ -259,7 +259,7 @@ test "a set is warned just when some choice runs out of forecast, and rent leave
   has_weekends: Bool,
 ) {
   set_time_limit(120s)
-  crew = if has_weekends { Crew { days: [:mon, :tue, :wed, :thu, :fri] } } else { Crew {} }
+  crew = Crew { days: workweek(has_weekends) }
   drawn = priced_job(pours, costs, move_hours * 4, crew)
   for planned in plans_by_length(drawn, spells) {
     (site, forms) = (planned.site, drawn.forms[0])
@@ -283,8 +283,7 @@ data ProtectedJob {
 }
 
 fn ProtectedJob.job(self) -> Job {
-  var crew = Crew { strips_from: 7, strips_until: 15 }
-  if @has_weekends { crew.days = [:mon, :tue, :wed, :thu, :fri] }
+  crew = day_shift(workweek(@has_weekends))
   var drawn = priced_job(@pours, @costs, 0, crew)
   for index in 0..2 {
     if @unprotected == index { continue }
@@ -353,8 +352,7 @@ data SpacedJob {
 }
 
 fn SpacedJob.job(self) -> Job {
-  var crew = Crew { strips_from: 7, strips_until: 15 }
-  if @has_weekends { crew.days = [:mon, :tue, :wed, :thu, :fri] }
+  crew = day_shift(workweek(@has_weekends))
   var drawn = priced_job(@pours, @costs, @move_hours * 8, crew)
   drawn.forms[0].round_trip = @costs[5].dollars * 5 * @trip_half_days
   for index, priced in @pours {

@@ -151,8 +151,7 @@ test "a protected pour is released, bared or ruled out just as the rules say" (
     DailyWeather { date: january(4 + day), low_f, high_f: low_f + 15.0, wind_mph: F64(day % 5 * 4) }
   }))
 
-  var crew = Crew { strips_from }
-  if has_weekends { crew.days = [:mon, :tue, :wed, :thu, :fri] }
+  crew = Crew { days: samples.workweek(has_weekends), strips_from }
   (site, forms, placed) = (Site { forecast, crew }, panels(), january_at(4, 8))
   pour = Pour {
     ..wall(),
