@@ -52,20 +52,24 @@ fn DrawnPour.pour(self) -> Pour {
   Pour { ..wall(), shape: @shape, thickness_in, earliest: january(4 + @delay), hour: @hour }
 }
 
+// Three pours that may use any treatment. Of the prices, only the rent is drawn.
+data OneMixJob { pours: [DrawnPour; 3], rent: u8, move_hours: Delay, has_weekends: Bool }
+
+fn OneMixJob.job(self) -> Job {
+  forms = FormSet { ..panels(), rent_per_day: job.Usd(@rent), move_hours: @move_hours }
+  crew = Crew { days: workweek(@has_weekends) }
+  Job { ..job_of(@pours.map(drawn => drawn.pour()), forms), crew }
+}
+
 test "the search finds the least cost that trying everything does" (
-  pours: [DrawnPour; 3],
+  drawn: OneMixJob,
   spells: [Spell; 6],
-  rent: u8,
-  move_hours: Delay,
-  has_weekends: Bool,
 ) {
   set_time_limit(120s)
-  crew = Crew { days: workweek(has_weekends) }
-  site = Site { forecast: forecast_of(spells), crew }
-  forms = FormSet { ..panels(), rent_per_day: job.Usd(rent), move_hours }
-  drawn = job_of(pours.map(each_pour => each_pour.pour()), forms)
-  found: Price? = some(cheapest(site, drawn, forms).total()) catch NoPlan(_) { none }
-  expect found == least_by_trying_all(site, drawn, Rotation(site, forms))
+  one_mix = drawn.job()
+  (site, forms) = (Site { forecast: forecast_of(spells), crew: one_mix.crew }, one_mix.forms[0])
+  found: Price? = some(cheapest(site, one_mix, forms).total()) catch NoPlan(_) { none }
+  expect found == least_by_trying_all(site, one_mix, Rotation(site, forms))
 }
 
 // Few prices, so that ties are common, and far enough apart that any of them can decide a plan.
@@ -196,16 +200,19 @@ fn expect_report_as_by_trying_all(drawn: Job, spells: [Spell]) {
   expect planned.sums == booked.sums()
 }
 
+// Three pours, with no protection and no trip.
+data PlainJob { pours: [PricedPour; 3], costs: [Cost; 7], move_hours: Delay, has_weekends: Bool }
+
+fn PlainJob.job(self) -> Job {
+  priced_job(@pours, @costs, @move_hours * 4, Crew { days: workweek(@has_weekends) })
+}
+
 test "at any prices, the report's choices and its Job column are what trying everything finds" (
-  pours: [PricedPour; 3],
-  costs: [Cost; 7],
+  drawn: PlainJob,
   spells: [Spell; 6],
-  move_hours: Delay,
-  has_weekends: Bool,
 ) {
   set_time_limit(120s)
-  crew = Crew { days: workweek(has_weekends) }
-  expect_report_as_by_trying_all(priced_job(pours, costs, move_hours * 4, crew), spells)
+  expect_report_as_by_trying_all(drawn.job(), spells)
 }
 
 // The job's plan for each length of forecast that has one, shortest first.
@@ -222,53 +229,59 @@ fn warns_of_cost(planned: plan.Plan) -> Bool {
   report.warning_lines(planned).has("panels: a longer forecast may allow a cheaper plan")
 }
 
-test "unless a plan warns of it, no longer forecast lowers its total" (
-  pours: [PricedPour; 3],
-  costs: [Cost; 7],
-  spells: [Spell; 6],
-  move_hours: Delay,
-  has_weekends: Bool,
-) {
-  set_time_limit(120s)
-  crew = Crew { days: workweek(has_weekends) }
-  plans = plans_by_length(priced_job(pours, costs, move_hours * 4, crew), spells)
-  for index, shorter in plans {
-    expect warns_of_cost(shorter)
-      or plans[index..].all(longer => longer.sums.total >= shorter.sums.total)
-  }
-}
-
-// Tries every sequence of treatments for the pours that aren't booked yet.
-fn is_any_stopped_by_the_end(site: Site, job: Job, booked: Rotation) -> Bool {
-  pour = job.pours.get(booked.bookings.size) else return false
-  job.treatments_for(pour).any(treatment => {
+// For each sequence of treatments that the forecast's end stops, the last day that it's sure to
+// hold the forms, and its cost through that day, with no fuel for the pour that's stopped.
+fn stopped_choices(site: Site, job: Job, booked: Rotation) -> List<(calendar.Day, Price)> {
+  var stops = List<(calendar.Day, Price)>()
+  pour = job.pours.get(booked.bookings.size) else return stops
+  (forms, freed, last_hour) = (booked.forms, booked.freed(), site.forecast.last_hour())
+  for treatment in job.treatments_for(pour) {
     var extended = copy booked
     extended.book(site, pour, treatment) catch Refusal(refusal) {
-      return refusal is :after_forecast | :still_in_forms
+      until = match refusal {
+        :after_forecast | :still_in_forms => last_hour
+        :no_safe_week(hour) => hour
+        else => continue
+      }
+
+      placed = rotation.placing_hour(site, forms, pour, freed) catch _ { last_hour }
+      usage = rotation.usage(forms, freed, placed, until, until, 0)
+      cost = booked.sums().total + bill.for_pour(pour, forms, treatment, usage).total
+      stops.push((calendar.day_of(until), cost))
+      continue
     }
 
-    is_any_stopped_by_the_end(site, job, extended)
-  })
+    stops += stopped_choices(site, job, extended)
+  }
+
+  stops
 }
 
-test "a set is warned just when some choice runs out of forecast, and rent leaves room to save" (
-  pours: [PricedPour; 3],
-  costs: [Cost; 7],
+// With every length of forecast, the set is warned just when the rule says. And unless it is, no
+// longer forecast lowers its total.
+fn expect_warning_by_its_rule(drawn: Job, spells: [Spell]) {
+  (plans, forms) = (plans_by_length(drawn, spells), drawn.forms[0])
+  for index, planned in plans {
+    (is_warned, total) = (warns_of_cost(planned), planned.sums.total)
+    expect is_warned or plans[index..].all(longer => longer.sums.total >= total)
+
+    first_day = calendar.day_of(planned.sets[0].rotation.bookings[0].placed)
+    stops = stopped_choices(planned.site, drawn, Rotation(planned.site, forms))
+    is_rent_less = stops.any(((day, _)) => forms.rent_per_day * (day - first_day + 1) < total)
+    is_cost_less = stops.any(((_, cost)) => cost < total)
+    expect is_warned == (is_rent_less or is_cost_less)
+
+    // Without a trip, rent alone decides.
+    expect forms.round_trip is not none or is_warned == is_rent_less
+  }
+}
+
+test "a plain job gets the warning of cost by its rule, and without it no total falls" (
+  drawn: PlainJob,
   spells: [Spell; 6],
-  move_hours: Delay,
-  has_weekends: Bool,
 ) {
   set_time_limit(120s)
-  crew = Crew { days: workweek(has_weekends) }
-  drawn = priced_job(pours, costs, move_hours * 4, crew)
-  for planned in plans_by_length(drawn, spells) {
-    (site, forms) = (planned.site, drawn.forms[0])
-    first = calendar.date_of(planned.sets[0].rotation.bookings[0].placed)
-    rent = forms.rent_per_day * first.through(calendar.date_of(site.forecast.last_hour())).size
-    is_deserved =
-      rent < planned.sums.total and is_any_stopped_by_the_end(site, drawn, Rotation(site, forms))
-    expect warns_of_cost(planned) == is_deserved
-  }
+  expect_warning_by_its_rule(drawn.job(), spells)
 }
 
 type PourIndex = Int where 0 <= it <= 1
@@ -306,39 +319,12 @@ test "with protected pours too, the report's choices are what trying everything 
   expect_report_as_by_trying_all(drawn.job(), spells)
 }
 
-// For each sequence of treatments that the forecast's end stops, the last day of rent that counts.
-fn last_days_of_stopped_choices(site: Site, job: Job, booked: Rotation) -> List<calendar.Day> {
-  var days = List<calendar.Day>()
-  pour = job.pours.get(booked.bookings.size) else return days
-  for treatment in job.treatments_for(pour) {
-    var extended = copy booked
-    extended.book(site, pour, treatment) catch Refusal(refusal) {
-      if refusal is :after_forecast | :still_in_forms { days.push(site.forecast.last_day) }
-      if refusal is :no_safe_week(hour) { days.push(calendar.day_of(hour)) }
-      continue
-    }
-
-    days += last_days_of_stopped_choices(site, job, extended)
-  }
-
-  days
-}
-
 test "protected pours get the warning of cost by its rule, and without it no total falls" (
   drawn: ProtectedJob,
   spells: [Spell; 9],
 ) {
   set_time_limit(120s)
-  protected = drawn.job()
-  (plans, forms) = (plans_by_length(protected, spells), protected.forms[0])
-  for index, planned in plans {
-    first_day = calendar.day_of(planned.sets[0].rotation.bookings[0].placed)
-    stops = last_days_of_stopped_choices(planned.site, protected, Rotation(planned.site, forms))
-    expect warns_of_cost(planned)
-      == stops.any(day => forms.rent_per_day * (day - first_day + 1) < planned.sums.total)
-    expect warns_of_cost(planned)
-      or plans[index..].all(longer => longer.sums.total >= planned.sums.total)
-  }
+  expect_warning_by_its_rule(drawn.job(), spells)
 }
 
 // Three pours with days between them, on a set whose trip costs so many half days of its rent.
@@ -424,51 +410,12 @@ test "FORM RENT has the rows that the dates give, and they add up to the job's r
     == planned.sums.form_rent.units
 }
 
-// For each sequence of treatments that the forecast's end stops, the last day that it's sure to
-// hold the forms, and its cost through that day, with no fuel for the pour that's stopped.
-fn stopped_choices(site: Site, job: Job, booked: Rotation) -> List<(calendar.Day, Price)> {
-  var stops = List<(calendar.Day, Price)>()
-  pour = job.pours.get(booked.bookings.size) else return stops
-  (forms, freed, last_hour) = (booked.forms, booked.freed(), site.forecast.last_hour())
-  for treatment in job.treatments_for(pour) {
-    var extended = copy booked
-    extended.book(site, pour, treatment) catch Refusal(refusal) {
-      until = match refusal {
-        :after_forecast | :still_in_forms => last_hour
-        :no_safe_week(hour) => hour
-        else => continue
-      }
-
-      placed = rotation.placing_hour(site, forms, pour, freed) catch _ { last_hour }
-      usage = rotation.usage(forms, freed, placed, until, until, 0)
-      cost = booked.sums().total + bill.for_pour(pour, forms, treatment, usage).total
-      stops.push((calendar.day_of(until), cost))
-      continue
-    }
-
-    stops += stopped_choices(site, job, extended)
-  }
-
-  stops
-}
-
 test "with trips, a set gets the warning of cost by its rule, and without it no total falls" (
   drawn: SpacedJob,
   spells: [Spell; 8],
 ) {
   set_time_limit(120s)
-  spaced = drawn.job()
-  (plans, forms) = (plans_by_length(spaced, spells), spaced.forms[0])
-  for index, planned in plans {
-    total = planned.sums.total
-    expect warns_of_cost(planned) or plans[index..].all(longer => longer.sums.total >= total)
-
-    first_day = calendar.day_of(planned.sets[0].rotation.bookings[0].placed)
-    stops = stopped_choices(planned.site, spaced, Rotation(planned.site, forms))
-    expect warns_of_cost(planned) == stops.any(((day, cost)) => {
-      forms.rent_per_day * (day - first_day + 1) < total or cost < total
-    })
-  }
+  expect_warning_by_its_rule(drawn.job(), spells)
 }
 
 // Generated prices seldom let a longer forecast lower the total after a trip. Here the shortest
