@@ -2,7 +2,7 @@
 import format { Flat }
 import time { Date }
 import ./calendar { Crew, Hour, HourOfDay, Workweek }
-import ./job { Blanket, FormSet, Heater, Pour, PricedMix, Rental, Treatment }
+import ./job { Blanket, FormSet, Heater, Job, Pour, PricedMix, Rental, Treatment }
 import ./mix { LabResult, Mix }
 import ./weather { DailyWeather, Fahrenheit, Forecast }
 
@@ -96,4 +96,8 @@ pub fn wall() -> Pour {
     heaters: none,
     wraps: none,
   }
+}
+
+pub fn job_of(pours: [Pour], forms: FormSet = panels()) -> Job {
+  Job { forms: [forms], mixes: [untreated().mix], blankets: [quilt()], heaters: [burner()], pours }
 }
