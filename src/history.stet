@@ -1,8 +1,8 @@
 // Replays a booked pour hour by hour. The search keeps only where each cure ends.
+import ./booking { Booking }
 import ./calendar { Hour }
 import ./job { FormSet }
 import ./mix { Mix }
-import ./rotation { Booking }
 import ./section { Section }
 import ./stripped { Stripped, no_cover }
 import ./weather { Air, Forecast }

@@ -57,7 +57,7 @@ fn rent_alone(forms: FormSet, since: Hour, until: Hour) -> i128 {
 // A stopped treatment's bill, with no fuel, or none if it's too large to count. A pour that wasn't
 // placed is billed as if placed at the last hour, since no later placing costs less.
 fn Stage.bill_until(self, index: Size, freed: Hour?, until: Hour) -> Bill? {
-  placed = rotation.placing_hour(@site, @forms, @pour, freed) catch _ { until }
+  placed = placing_hour(@site, @forms, @pour, freed) catch _ { until }
   usage = rotation.usage(@forms, freed, placed, until, until, 0)
   bill.for_pour(@pour, @forms, @treatments[index], usage) catch _ { return none }
 }

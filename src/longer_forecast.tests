@@ -35,7 +35,7 @@ fn stopped_choices(site: Site, job: Job, booked: Rotation) -> List<(calendar.Day
         else => continue
       }
 
-      placed = rotation.placing_hour(site, forms, pour, freed) catch _ { last_hour }
+      placed = placing_hour(site, forms, pour, freed) catch _ { last_hour }
       usage = rotation.usage(forms, freed, placed, until, until, 0)
       cost = booked.sums().total + bill.for_pour(pour, forms, treatment, usage).total
       stops.push((calendar.day_of(until), cost))

@@ -3,12 +3,12 @@ import printf
 import time { Date }
 import unicode { Align }
 import ./bill { Bill }
+import ./booking { Booking }
 import ./calendar { Hour }
 import ./cure { Refusal }
 import ./job { Treatment, Usd }
 import ./mix { Mix }
 import ./plan { Plan }
-import ./rotation { Booking }
 import ./search { Comparison }
 import ./section { Section }
 import ./warnings { Warning }

@@ -1,23 +1,11 @@
 // One set of forms, as it moves from pour to pour.
 import ./bill { Bill, Usage, WholeDays }
+import ./booking { Booking }
 import ./calendar { Day, Hour, day_of }
-import ./cure { Refusal, Release, Setup, Site }
+import ./cure { Setup, Site }
 import ./job { FormSet, Pour, Price, Treatment, WholeHours }
-import ./section { Section }
-import ./stripped { Stripped }
-import ./weather { Forecast }
+import ./placing { is_first_chance, placing_hour }
 import ./wrapping
-
-pub data Booking {
-  pour: Pour,
-  treatment: Treatment,
-  placed: Hour,
-  release: Release,
-  bare: Stripped,
-  rent_days: WholeDays,
-  trip: Price?,  // if the set came back from the yard for this pour
-  bill: Bill,
-}
 
 // A run of days that a set is on rent. Its `rent` includes the `trip` that came before it, if any.
 pub data Stretch { first_day: Day, last_day: Day, days: WholeDays, trip: Price, rent: Price }
@@ -104,36 +92,6 @@ pub type Rotation {
     )
   }
 
-pub fn Booking.setup(self, forms: FormSet) -> Setup {
-  Setup { pour: @pour, forms, treatment: @treatment }
-}
-
-// It's placed, released and bared in that order, and only a wrap parts the last two.
-pub fn Booking.is_in_order(self) -> Bool {
-  @placed <= @release.hour <= @bare.hour
-    and (@treatment.wrap is not none or @bare.hour == @release.hour)
-}
-
-pub spec fn Booking.state_at(self, forecast: Forecast, forms: FormSet, hour: Int) -> Section {
-  @setup(forms).state_at(forecast, @placed, hour)
-}
-
-// The pour at any hour: in its forms, then in any wrap, and then bare.
-pub spec fn Booking.course_at(self, forecast: Forecast, forms: FormSet, hour: Int) -> Section {
-  if hour <= @release.hour { return @state_at(forecast, forms, hour) }
-  if hour <= @bare.hour {
-    return wrapping.state_at(forecast, @setup(forms), @release, hour)
-  }
-
-  @bare.state_at(forecast, @treatment.properties(), 0.0, hour)
-}
-
-spec fn Booking.is_never_harmed(self, forecast: Forecast, forms: FormSet) -> Bool {
-  @bare.hour + 168 <= forecast.last_hour() and every hour in @placed..=@bare.hour + 168 {
-    cure.is_unharmed(@course_at(forecast, forms, hour), @treatment.properties(), @pour)
-  }
-}
-
 // Each part of a protected pour's course was checked as it was stepped.
 proof fn protection_holds(booking: Booking, site: Site, forms: FormSet) {
   require booking.pour.protect, booking.records_its_cure(site, forms)
@@ -151,12 +109,6 @@ proof fn protection_holds(booking: Booking, site: Site, forms: FormSet) {
   claim booking.is_never_harmed(site.forecast, forms)
 
   prove booking.setup(forms).has_safe_week(site.forecast, booking.bare)
-}
-
-pub spec fn Booking.records_its_cure(self, site: Site, forms: FormSet) -> Bool {
-  site.forecast.first_hour() <= @placed
-    and @release.hour <= site.forecast.last_hour()
-    and identical(@release.section, @state_at(site.forecast, forms, @release.hour))
 }
 
 // From the first placing through the last release.
@@ -191,27 +143,6 @@ pub spec fn Rotation.rent_due(self) -> Int {
 }
 
 pub spec fn freed_by(bookings: [Booking]) -> Hour? { bookings.last()?.release.hour }
-
-spec fn may_place(site: Site, forms: FormSet, pour: Pour, freed: Hour?, day: Day) -> Bool {
-  pour.earliest.day_number() <= day
-    and day * 24 + pour.hour <= site.forecast.last_hour()
-    and site.crew.works_on(day)
-    and (freed is not some(hour) or hour + forms.move_hours <= day * 24 + pour.hour)
-}
-
-spec fn is_first_chance(
-  site: Site,
-  forms: FormSet,
-  pour: Pour,
-  freed: Hour?,
-  placed: Hour,
-) -> Bool {
-  placed == day_of(placed) * 24 + pour.hour
-    and may_place(site, forms, pour, freed, day_of(placed))
-    and every day: Day {
-      day >= day_of(placed) or not may_place(site, forms, pour, freed, day)
-    }
-}
 
 pub fn Rotation.new(site: Site, forms: FormSet) -> Rotation {
   Rotation { site: proof_only(site), forms }
@@ -362,26 +293,6 @@ proof fn adds_no_more_than_its_days(earlier: [Booking], booking: Booking, forms:
   claim forms.rent_per_day.units * (days_spanned(earlier) + booking.rent_days)
       + (booking.trip else 0).units
     <= forms.rent_per_day.units * days_spanned(earlier + [booking])
-}
-
-// A pour is placed at its own hour, on the first working day that it and the forms are both ready.
-pub fn placing_hour(site: Site, forms: FormSet, pour: Pour, freed: Hour?) -> Hour {
-  claim if succeeds and freed is some(hour) { hour + forms.move_hours <= result }
-  claim if succeeds { is_first_chance(site, forms, pour, freed, result) }
-  claim if fails {
-    every day: Day { not may_place(site, forms, pour, freed, day) }
-  }
-
-  earliest = pour.earliest.day_number()
-  first_day = if freed is some(hour) { max(earliest, day_of(hour)) } else { earliest }
-  for day in first_day..=site.forecast.last_day {
-    placed = calendar.hour_on(day, pour.hour)
-    if placed > site.forecast.last_hour() { break }
-    is_moving = freed is some(hour) and placed - hour < forms.move_hours
-    if not is_moving and site.crew.works_on(day) { return placed }
-  }
-
-  fail Refusal.after_forecast
 }
 
 // The price of sending the set back between two pours, if that's less than its idle days' rent.

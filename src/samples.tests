@@ -2,6 +2,7 @@
 import format { Flat }
 import time { Date }
 import ./calendar { Crew, Hour, HourOfDay, Workweek }
+import ./cure { Site }
 import ./job { Blanket, FormSet, Heater, Job, Pour, PricedMix, Rental, Treatment }
 import ./mix { LabResult, Mix }
 import ./weather { DailyWeather, Fahrenheit, Forecast }
@@ -51,6 +52,12 @@ pub fn steady(air_f: Fahrenheit, wind_mph: weather.Mph = 10.0) -> Forecast {
   })) catch _ {
     panic("the days are in order")
   }
+}
+
+// Its crew strips forms only at 07:00, and has Monday the 18th off.
+pub fn weekday_site() -> Site {
+  crew = Crew { days: monday_to_friday, holidays: [january(18)], strips_from: 7, strips_until: 7 }
+  Site { forecast: steady(60.0), crew }
 }
 
 pub fn panels() -> FormSet {

@@ -9,10 +9,12 @@ part longer_forecast, proofs/search, proofs/trips
 
 import parallel
 import ./bill { Bill }
+import ./booking { Booking }
 import ./calendar { Hour }
 import ./cure { Refusal, Setup, Site }
 import ./job { FormSet, Job, Pour, Price, Treatment, WholeHours, is_among }
-import ./rotation { Booking, Rotation, freed_by }
+import ./placing { placing_hour }
+import ./rotation { Rotation, freed_by }
 import ./wrapping
 
 // `with_later_pours` is this bill plus the least that the set's later pours then cost. It's none if
@@ -145,7 +147,7 @@ fn Stage.run_trials(edit self, freed: Hour?) {
     if may_end_at(old @trials, hour) { may_end_at(@trials, hour) }
   }
 
-  placed = rotation.placing_hour(@site, @forms, @pour, freed) catch _ { return }
+  placed = placing_hour(@site, @forms, @pour, freed) catch _ { return }
   if @trials.has(placed) { return }
   @trials[placed] = parallel.map(@treatments, treatment => @trial(treatment, placed))
 }
@@ -305,7 +307,7 @@ fn Stage.outcomes(self, freed: Hour?) -> List<Outcome> {
     every index, outcome in result { outcome.cents() == @cost_with(index, freed) }
   }
 
-  placed = rotation.placing_hour(@site, @forms, @pour, freed) catch refusal {
+  placed = placing_hour(@site, @forms, @pour, freed) catch refusal {
     return List.filled(@treatments.size, Outcome.refused(refusal))
   }
 

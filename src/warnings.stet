@@ -1,10 +1,10 @@
 // Finds what a plan would hide: harm that the release rules don't look at, and savings that may lie
 // past the forecast's end.
+import ./booking { Booking }
 import ./calendar { Hour, Minute }
 import ./cure
 import ./history { Snapshot }
 import ./job { FormSet, Pour }
-import ./rotation { Booking }
 import ./search { Solution }
 import ./section { Section, gap_across }
 import ./weather { Forecast }
