@@ -1,4 +1,6 @@
 // One set of forms, as it moves from pour to pour.
+part proofs/rotation
+
 import ./bill { Bill, Usage, WholeDays }
 import ./booking { Booking }
 import ./calendar { Day, Hour, day_of }
@@ -92,25 +94,6 @@ pub type Rotation {
     )
   }
 
-// Each part of a protected pour's course was checked as it was stepped.
-proof fn protection_holds(booking: Booking, site: Site, forms: FormSet) {
-  require booking.pour.protect, booking.records_its_cure(site, forms)
-  require booking.setup(forms).escapes_frost(site.forecast, booking.placed, booking.release.hour)
-  require booking.setup(forms).keeps_its_gap(site.forecast, booking.placed, booking.release.hour)
-  require booking.setup(forms).may_release(site, booking.placed, booking.release.hour)
-  require wrapping.is_bared_at(site, booking.setup(forms), booking.release, booking.bare)
-  require wrapping.escapes_harm(
-    site.forecast,
-    booking.setup(forms),
-    booking.release,
-    booking.bare.hour,
-  )
-
-  claim booking.is_never_harmed(site.forecast, forms)
-
-  prove booking.setup(forms).has_safe_week(site.forecast, booking.bare)
-}
-
 // From the first placing through the last release.
 pub spec fn days_spanned(bookings: [Booking]) -> Int {
   if bookings.size == 0 { return 0 }
@@ -159,12 +142,7 @@ pub fn Rotation.sums(self) -> Bill {
   // However the days are split among the pours, the rent is what the yard would charge.
   claim if succeeds { result.form_rent.units == @rent_due() }
 
-  proof sum_scaled(
-    @bookings,
-    @forms.rent_per_day.units,
-    booking => booking.rent_days,
-    booking => booking.bill.form_rent.units - (booking.trip else 0).units,
-  )
+  proof bills_come_to_rent_due(self)
   bill.sum(@bookings.map(booking => booking.bill))
 }
 
@@ -181,12 +159,7 @@ pub fn Rotation.stretches(self) -> List<Stretch> {
 
   claim if succeeds { result.sum(stretch => stretch.rent.units) == @rent_due() }
 
-  proof sum_scaled(
-    @bookings,
-    @forms.rent_per_day.units,
-    booking => booking.rent_days,
-    booking => booking.bill.form_rent.units - (booking.trip else 0).units,
-  )
+  proof bills_come_to_rent_due(self)
   var stretches = List<Stretch>()
   for index, booking in @bookings {
     invariant stretches.is_empty() == (index == 0)
@@ -285,16 +258,6 @@ pub fn Rotation.book(edit self, site: Site, pour: Pour, treatment: Treatment) {
   @bookings.push(booking)
 }
 
-// A trip costs less than the rent for the days that it takes off.
-proof fn adds_no_more_than_its_days(earlier: [Booking], booking: Booking, forms: FormSet) {
-  require booking.trip == trip_due(forms, idle_days(freed_by(earlier), booking.placed))
-  require booking.rent_days == days_held(earlier + [booking]) - days_held(earlier)
-
-  claim forms.rent_per_day.units * (days_spanned(earlier) + booking.rent_days)
-      + (booking.trip else 0).units
-    <= forms.rent_per_day.units * days_spanned(earlier + [booking])
-}
-
 // The price of sending the set back between two pours, if that's less than its idle days' rent.
 fn trip_between(forms: FormSet, freed: Hour?, placed: Hour) -> Price? {
   claim result == trip_due(forms, idle_days(freed, placed))
@@ -332,24 +295,5 @@ pub fn usage(
     fuel_hours,
     days_after_release: day_of(bare) - day_of(released),
     trip,
-  }
-}
-
-// A round trip changes no pour's release, and never raises its bill.
-pub proof fn trip_never_costs_more(
-  site: Site,
-  forms: FormSet,
-  price: Price,
-  pour: Pour,
-  treatment: Treatment,
-  freed: Hour?,
-) {
-  require forms.round_trip is none
-
-  claim if attempt(site, forms, pour, treatment, freed) is some((released, kept)) {
-    attempt(site, FormSet { ..forms, round_trip: price }, pour, treatment, freed)
-        is some((hour, sent))
-      and hour == released
-      and sent <= kept
   }
 }

@@ -44,7 +44,7 @@ fn rebooked(site: Site, kept: Rotation, price: Price) -> Rotation {
     invariant freed_by(sent.bookings) == freed_by(kept.bookings[..index])
     invariant cents_for(sent.bookings) <= cents_for(kept.bookings[..index])
 
-    proof rotation.trip_never_costs_more(
+    proof trip_never_costs_more(
       site,
       kept.forms,
       price,
@@ -56,6 +56,25 @@ fn rebooked(site: Site, kept: Rotation, price: Price) -> Rotation {
   }
 
   sent
+}
+
+// A round trip changes no pour's release, and never raises its bill.
+proof fn trip_never_costs_more(
+  site: Site,
+  forms: FormSet,
+  price: Price,
+  pour: Pour,
+  treatment: Treatment,
+  freed: Hour?,
+) {
+  require forms.round_trip is none
+
+  claim if rotation.attempt(site, forms, pour, treatment, freed) is some((released, kept)) {
+    rotation.attempt(site, FormSet { ..forms, round_trip: price }, pour, treatment, freed)
+        is some((hour, sent))
+      and hour == released
+      and sent <= kept
+  }
 }
 
 spec fn are_alike(these: [Booking], those: [Booking]) -> Bool {
