@@ -54,3 +54,6 @@ pub spec fn Booking.is_never_harmed(self, forecast: Forecast, forms: FormSet) ->
     cure.is_unharmed(@course_at(forecast, forms, hour), @treatment.properties(), @pour)
   }
 }
+
+// When the forms came off the last of these.
+pub spec fn freed_by(bookings: [Booking]) -> Hour? { bookings.last()?.release.hour }

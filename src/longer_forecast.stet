@@ -58,6 +58,6 @@ fn rent_alone(forms: FormSet, since: Hour, until: Hour) -> i128 {
 // placed is billed as if placed at the last hour, since no later placing costs less.
 fn Stage.bill_until(self, index: Size, freed: Hour?, until: Hour) -> Bill? {
   placed = placing_hour(@site, @forms, @pour, freed) catch _ { until }
-  usage = rotation.usage(@forms, freed, placed, until, until, 0)
+  usage = rent.usage(@forms, freed, placed, until, until, 0)
   bill.for_pour(@pour, @forms, @treatments[index], usage) catch _ { return none }
 }

@@ -36,7 +36,7 @@ fn stopped_choices(site: Site, job: Job, booked: Rotation) -> List<(calendar.Day
       }
 
       placed = placing_hour(site, forms, pour, freed) catch _ { last_hour }
-      usage = rotation.usage(forms, freed, placed, until, until, 0)
+      usage = rent.usage(forms, freed, placed, until, until, 0)
       cost = booked.sums().total + bill.for_pour(pour, forms, treatment, usage).total
       stops.push((calendar.day_of(until), cost))
       continue

@@ -11,6 +11,7 @@ import ./mix { Mix }
 import ./plan { Plan }
 import ./search { Comparison }
 import ./section { Section }
+import ./stretches
 import ./warnings { Warning }
 
 // Wraps and bare hours are shown for every pour if the job protects any, and otherwise for none.
@@ -150,7 +151,7 @@ fn form_rent(plan: Plan) -> Text {
   if plan.has_round_trip { headings.push("Trip") }
   var rows: List<List<Text>> = [headings + ["Rent"]]
   for set in plan.sets {
-    for stretch in set.rotation.stretches() {
+    for stretch in stretches.of(set.rotation) {
       var cells: List<Text> = [
         set.rotation.forms.name,
         "{Date.from_day_number(stretch.first_day)}",

@@ -9,12 +9,13 @@ part longer_forecast, proofs/search, proofs/trips
 
 import parallel
 import ./bill { Bill }
-import ./booking { Booking }
+import ./booking { Booking, freed_by }
 import ./calendar { Hour }
 import ./cure { Refusal, Setup, Site }
 import ./job { FormSet, Job, Pour, Price, Treatment, WholeHours, is_among }
 import ./placing { placing_hour }
-import ./rotation { Rotation, freed_by }
+import ./rent
+import ./rotation { Rotation }
 import ./wrapping
 
 // `with_later_pours` is this bill plus the least that the set's later pours then cost. It's none if
@@ -315,7 +316,7 @@ fn Stage.outcomes(self, freed: Hour?) -> List<Outcome> {
   List.filled_by(trials.size, index => match trials[index] {
     :refused(refusal) => Outcome.refused(refusal)
     :released(hour, bare, fuel_hours) => {
-      usage = rotation.usage(@forms, freed, placed, hour, bare, fuel_hours)
+      usage = rent.usage(@forms, freed, placed, hour, bare, fuel_hours)
       Outcome.works(@quote(hour, bare, bill.for_pour(@pour, @forms, @treatments[index], usage)))
     }
   })
