@@ -45,21 +45,44 @@ pub spec fn every_layer_is_strong(section: Section, mix: Mix, pour: Pour) -> Boo
   every age in section.lab_hours { mix.psi_at(age) >= pour.required_psi }
 }
 
-spec fn is_within_gap(temperatures: Layers, pour: Pour) -> Bool {
+fn is_strong(section: Section, mix: Mix, pour: Pour) -> Bool {
+  section.lab_hours.all(age => mix.psi_at(age) >= pour.required_psi)
+}
+
+// The gap is judged over three spans, and each name ends with its own:
+// - `at_moment` is one set of temperatures.
+// - `all_hour` is a whole hour, and the three quarter hours before it.
+// - `all_stay` is every such hour that a pour spends in its forms.
+//
+// Claims use the `is_within_gap` functions. The code calls the `meets_gap_limit` ones, each of
+// which is proved equal to the spec for its span.
+pub spec fn is_within_gap_at_moment(temperatures: Layers, pour: Pour) -> Bool {
   every core in temperatures {
     every surface in temperatures { core - surface <= pour.max_gap_f }
   }
 }
 
-// At this hour alone.
-pub spec fn every_gap_is_acceptable(section: Section, pour: Pour) -> Bool {
-  is_within_gap(section.temperatures, pour)
+// Every pair of layers is compared, since a deck's warmest layer isn't its middle one, and a
+// heated surface can be warmer than the core.
+fn meets_gap_limit_at_moment(temperatures: Layers, pour: Pour) -> Bool {
+  claim result == is_within_gap_at_moment(temperatures, pour)
+
+  // This runs at every step of a protected pour, and counting is faster than a second `all`.
+  temperatures.all(a => temperatures.count(b => a - b <= pour.max_gap_f) == temperatures.size)
 }
 
-// At this hour, and at each quarter hour since the previous one.
 pub spec fn is_within_gap_all_hour(section: Section, pour: Pour) -> Bool {
-  every_gap_is_acceptable(section, pour)
-    and every temperatures in section.between_hours { is_within_gap(temperatures, pour) }
+  is_within_gap_at_moment(section.temperatures, pour)
+    and every temperatures in section.between_hours { is_within_gap_at_moment(temperatures, pour) }
+}
+
+// Anything that watches the gap over time needs this, since a gap can open and close within the
+// hour.
+pub fn meets_gap_limit_all_hour(section: Section, pour: Pour) -> Bool {
+  claim result == is_within_gap_all_hour(section, pour)
+
+  meets_gap_limit_at_moment(section.temperatures, pour)
+    and section.between_hours.all(temperatures => meets_gap_limit_at_moment(temperatures, pour))
 }
 
 // The limits are written out again, so that a slip in a constant can't change this too.
@@ -67,32 +90,6 @@ pub spec fn freezes_while_fresh(section: Section, mix: Mix) -> Bool {
   any layer, temperature in section.temperatures {
     temperature < 32.0 and mix.psi_at(section.lab_hours[layer]) < 500.0
   }
-}
-
-pub spec fn is_unharmed(section: Section, mix: Mix, pour: Pour) -> Bool {
-  is_within_gap_all_hour(section, pour) and not freezes_while_fresh(section, mix)
-}
-
-fn is_strong(section: Section, mix: Mix, pour: Pour) -> Bool {
-  section.lab_hours.all(age => mix.psi_at(age) >= pour.required_psi)
-}
-
-// Every pair of layers is compared, since a deck's warmest layer isn't its middle one, and a
-// heated surface can be warmer than the core.
-fn is_gap_acceptable(temperatures: Layers, pour: Pour) -> Bool {
-  claim result == is_within_gap(temperatures, pour)
-
-  // This runs at every step of a protected pour, and counting is faster than a second `all`.
-  temperatures.all(a => temperatures.count(b => a - b <= pour.max_gap_f) == temperatures.size)
-}
-
-// Judges this hour and the three quarter hours before it. Anything that watches the gap over time
-// needs those too, since a gap can open and close within the hour.
-pub fn has_kept_its_gap(section: Section, pour: Pour) -> Bool {
-  claim result == is_within_gap_all_hour(section, pour)
-
-  is_gap_acceptable(section.temperatures, pour)
-    and section.between_hours.all(temperatures => is_gap_acceptable(temperatures, pour))
 }
 
 pub fn is_frost_damaged(section: Section, properties: Mix) -> Bool {
@@ -106,6 +103,10 @@ pub fn is_frost_damaged(section: Section, properties: Mix) -> Bool {
   }
 
   false
+}
+
+pub spec fn is_unharmed(section: Section, mix: Mix, pour: Pour) -> Bool {
+  is_within_gap_all_hour(section, pour) and not freezes_while_fresh(section, mix)
 }
 
 pub fn Setup.fresh_section(self) -> Section { Section(F64(@pour.thickness_in), @pour.placed_f) }
@@ -167,7 +168,13 @@ pub spec fn Setup.escapes_frost(self, forecast: Forecast, placed: Int, through: 
   }
 }
 
-pub spec fn Setup.keeps_its_gap(self, forecast: Forecast, placed: Int, through: Int) -> Bool {
+// The code judges a stay an hour at a time, in `check_covered`.
+pub spec fn Setup.is_within_gap_all_stay(
+  self,
+  forecast: Forecast,
+  placed: Int,
+  through: Int,
+) -> Bool {
   every hour in placed..=through {
     is_within_gap_all_hour(@state_at(forecast, placed, hour), @pour)
   }
@@ -204,7 +211,7 @@ pub fn Setup.is_safe_to_bare(self, forecast: Forecast, bare: Stripped) -> Bool {
 
     stripped.advance(edit section, properties, forecast.air_at(start), no_cover)
     prove identical(section, bare.state_at(forecast, properties, 0.0, start + 1))
-    if is_frost_damaged(section, properties) or not has_kept_its_gap(section, @pour) {
+    if is_frost_damaged(section, properties) or not meets_gap_limit_all_hour(section, @pour) {
       return false
     }
   }
@@ -217,7 +224,7 @@ spec fn Setup.is_ready(self, site: Site, placed: Int, hour: Int) -> Bool {
   section = @state_at(site.forecast, placed, hour)
   site.forecast.first_hour() <= placed < hour <= site.forecast.last_hour()
     and every_layer_is_strong(section, @treatment.properties(), @pour)
-    and every_gap_is_acceptable(section, @pour)
+    and is_within_gap_at_moment(section.temperatures, @pour)
     and site.crew.can_strip_at(hour)
 }
 
@@ -273,7 +280,7 @@ fn fuel_hours(heater: Heater?, degree_hours: F64) -> WholeHours {
 // ahead of any gap since the previous one.
 pub fn Setup.check_covered(self, section: Section) {
   if is_frost_damaged(section, @treatment.properties()) { fail Refusal.freezes }
-  if @pour.protect and not has_kept_its_gap(section, @pour) { fail Refusal.passes_gap }
+  if @pour.protect and not meets_gap_limit_all_hour(section, @pour) { fail Refusal.passes_gap }
 }
 
 // Finds the first hour at which the concrete is ready and the crew is there to strip it. A
@@ -287,10 +294,13 @@ pub fn release(site: Site, setup: Setup, placed: Hour) -> Release {
     every_layer_is_strong(result.section, setup.treatment.properties(), setup.pour)
   }
 
-  claim if succeeds { every_gap_is_acceptable(result.section, setup.pour) }
+  claim if succeeds {
+    is_within_gap_at_moment(result.section.temperatures, setup.pour)
+  }
+
   claim if succeeds { setup.escapes_frost(site.forecast, placed, result.hour) }
   claim if succeeds and setup.pour.protect {
-    setup.keeps_its_gap(site.forecast, placed, result.hour)
+    setup.is_within_gap_all_stay(site.forecast, placed, result.hour)
   }
 
   claim if succeeds {
@@ -314,14 +324,14 @@ pub fn release(site: Site, setup: Setup, placed: Hour) -> Release {
   for start in placed..site.forecast.last_hour() {
     invariant identical(section, setup.state_at(site.forecast, placed, start))
     invariant setup.escapes_frost(site.forecast, placed, start)
-    invariant not setup.pour.protect or setup.keeps_its_gap(site.forecast, placed, start)
+    invariant not setup.pour.protect or setup.is_within_gap_all_stay(site.forecast, placed, start)
     invariant setup.must_stay(site, placed, start)
 
     degree_hours += setup.advance(edit section, site.forecast, start)
     hour = start + 1
     setup.check_covered(section)
     is_ready = is_strong(section, properties, setup.pour)
-      and is_gap_acceptable(section.temperatures, setup.pour)
+      and meets_gap_limit_at_moment(section.temperatures, setup.pour)
       and site.crew.can_strip_at(hour)
     if not is_ready { continue }
     if setup.waits_in_forms() {

@@ -73,7 +73,7 @@ test "a surface that's warmer than the core makes a gap too" {
     _ = setup.advance(edit section, steady(120.0), january_at(4, hour))
   }
 
-  expect not is_gap_acceptable(section.temperatures, pour)
+  expect not meets_gap_limit_at_moment(section.temperatures, pour)
 }
 
 test "frost ruins fresh concrete, and only stalls concrete that has 500 psi" {

@@ -23,7 +23,7 @@ pub type Rotation {
       booking.release.section,
       booking.treatment.properties(),
       booking.pour,
-    ) and cure.every_gap_is_acceptable(booking.release.section, booking.pour)
+    ) and cure.is_within_gap_at_moment(booking.release.section.temperatures, booking.pour)
   }
   // Fresh concrete never freezes in its forms.
   claim every booking in @bookings {

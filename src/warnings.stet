@@ -114,7 +114,10 @@ fn is_cool_enough(section: Section) -> Bool {
 
 // The widest gap and its earliest time, if it's over the pour's limit.
 fn worst_gap(snapshots: [Snapshot], pour: Pour) -> Reading? {
-  if snapshots.all(snapshot => cure.has_kept_its_gap(snapshot.section, pour)) { return none }
+  if snapshots.all(snapshot => cure.meets_gap_limit_all_hour(snapshot.section, pour)) {
+    return none
+  }
+
   snapshots.flat_map(snapshot => gaps_through(snapshot)).max_by(gap => gap.degrees)
 }
 

@@ -5,7 +5,8 @@ part of rotation
 proof fn protection_holds(booking: Booking, site: Site, forms: FormSet) {
   require booking.pour.protect, booking.records_its_cure(site, forms)
   require booking.setup(forms).escapes_frost(site.forecast, booking.placed, booking.release.hour)
-  require booking.setup(forms).keeps_its_gap(site.forecast, booking.placed, booking.release.hour)
+  require booking.setup(forms)
+    .is_within_gap_all_stay(site.forecast, booking.placed, booking.release.hour)
   require booking.setup(forms).may_release(site, booking.placed, booking.release.hour)
   require wrapping.is_bared_at(site, booking.setup(forms), booking.release, booking.bare)
   require wrapping.escapes_harm(
