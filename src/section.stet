@@ -4,6 +4,7 @@ import ./mix { Mix }
 
 const layer_count = 13
 const steps_per_hour = 4
+pub const minutes_per_step = 60 / steps_per_hour
 
 // These are typical of normal-weight concrete.
 const conductivity = 1.3    // Btu per hour, foot and degree

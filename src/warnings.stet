@@ -6,7 +6,7 @@ import ./cure
 import ./history { Snapshot }
 import ./job { FormSet, Pour }
 import ./search { Solution }
-import ./section { Section, gap_across }
+import ./section { Section, gap_across, minutes_per_step }
 import ./weather { Forecast }
 
 // ACI 301's limit, above which concrete may swell and crack years later.
@@ -47,20 +47,23 @@ pub fn for_set(set: Solution) -> List<Warning> {
   if set.may_get_cheaper { [:may_get_cheaper] } else { [] }
 }
 
-spec fn is_safe_bare(forecast: Forecast, booking: Booking, hour: Int) -> Bool {
+spec fn freezes_bare(forecast: Forecast, booking: Booking, hour: Int) -> Bool {
   section = history.bare_state_at(forecast, booking, hour)
-  hour <= forecast.last_hour()
-    and cure.is_within_gap_all_hour(section, booking.pour)
-    and not cure.freezes_while_fresh(section, booking.treatment.properties())
+  cure.freezes_while_fresh(section, booking.treatment.properties())
 }
 
 pub fn for_booking(forecast: Forecast, forms: FormSet, booking: Booking) -> List<Warning> {
   require booking.is_in_order()
 
-  // A pour with no warning can stand bare for a whole week. The hours are written out again, so
-  // that a slip in the constant can't change this too.
+  // If a pour has no warning, the forecast has the whole week after its bare hour. The hours are
+  // written out again, so that a slip in the constant can't change these claims too.
+  claim if result.is_empty() { booking.bare.hour + 168 <= forecast.last_hour() }
+
+  // It has no frost in that week. Any earlier frost would have ruled its treatment out.
   claim if result.is_empty() {
-    every elapsed in 1..=168 { is_safe_bare(forecast, booking, booking.bare.hour + elapsed) }
+    every elapsed in 1..=168 {
+      not freezes_bare(forecast, booking, booking.bare.hour + elapsed)
+    }
   }
 
   // It's within its gap at every quarter hour, from placing until that week ends.
@@ -91,6 +94,11 @@ pub fn for_booking(forecast: Forecast, forms: FormSet, booking: Booking) -> List
   if worst_heat(course) is some(peak) { warnings.push(:overheats(peak)) }
   if worst_gap(covered, booking.pour) is some(widest) { warnings.push(:gap_in_forms(widest)) }
   if worst_gap(bare, booking.pour) is some(widest) { warnings.push(:gap_when_bare(widest)) }
+
+  // Without this step, the claim about the gap takes a long search to prove.
+  prove if warnings.is_empty() {
+    every snapshot in course { cure.is_within_gap_all_hour(snapshot.section, booking.pour) }
+  }
 
   mix = booking.treatment.properties()
   if bare.first_where(snapshot => cure.is_frost_damaged(snapshot.section, mix)) is some(frozen) {
@@ -127,7 +135,7 @@ fn gaps_through(snapshot: Snapshot) -> List<Reading> {
   earlier = List.filled_by(between.size, index => Reading {
     degrees: gap_across(between[index]),
     hour: snapshot.hour - 1,
-    minute: 15 * (index + 1),
+    minute: minutes_per_step * (index + 1),
   })
 
   earlier + [Reading { degrees: snapshot.section.gap_f(), hour: snapshot.hour }]
