@@ -2,24 +2,27 @@
 import csv
 import ./calendar
 import ./history
+import ./layout { Layout }
 import ./plan { Plan }
 import ./report
 
 // A row for each pour. There's no total, so that a column can be summed.
 pub fn costs(plan: Plan) -> Text {
   var sheet = csv.Writer.for_people(',', line_ending: :lf)
-  layout = report.Layout.of(plan)
+  layout = Layout.of(plan.job)
   sheet.write_row(
-    layout.cells(["pour", "forms", "mix", "blanket", "heater"], "wrap")
-      + layout.cells(["placed", "released"], "bare")
+    ["pour", "forms"]
+      + layout.components.map(component => Text(component.name))
+      + ["placed"]
+      + layout.milestones.map(milestone => Text(milestone.name))
       + ["rent_days", "form_rent", "heating", "blankets", "mix_extra", "total"]
   )
 
   for set in plan.sets {
     for booking in set.rotation.bookings {
       names = [booking.pour.name, set.rotation.forms.name] + layout.names(booking.treatment)
-      in_forms = [booking.placed, booking.release.hour].map(hour => calendar.timestamp(hour))
-      times = layout.cells(in_forms, calendar.timestamp(booking.bare.hour))
+      shown_hours = [booking.placed] + layout.hours(booking.release.hour, booking.bare.hour)
+      times = shown_hours.map(hour => calendar.timestamp(hour))
       amounts = booking.bill.amounts().map(amount => amount.text())
       sheet.write_row(names + times + ["{booking.rent_days}"] + amounts)
     }

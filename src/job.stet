@@ -115,8 +115,6 @@ pub spec fn Job.pours_on(self, forms: FormSet) -> [Pour] {
   @pours.filter(pour => pour.forms == forms.name)
 }
 
-pub fn Job.has_protected_pour(self) -> Bool { @pours.any(pour => pour.protect) }
-
 // A misspelled field is refused, since its default could quietly change a price or a limit.
 pub fn parse(source: [u8]) -> Job {
   claim if succeeds { result.gives_each_pour_a_set() }
@@ -268,11 +266,20 @@ fn combinations(
   treatments
 }
 
-// The names of the mix, the blanket and the heater.
-pub fn Treatment.names(self) -> List<Text> {
-  [@mix.name, @blanket?.name else no_equipment, @heater?.name else no_equipment]
+pub table Component | title: Str {
+  mix               | "Mix"
+  blanket           | "Blanket"
+  heater            | "Heater"
+  wrap              | "Wrap"
 }
 
-pub fn Treatment.wrap_name(self) -> Text { @wrap?.name else no_equipment }
+pub fn Treatment.name_of(self, component: Component) -> Text {
+  match component {
+    :mix => @mix.name
+    :blanket => @blanket?.name else no_equipment
+    :heater => @heater?.name else no_equipment
+    :wrap => @wrap?.name else no_equipment
+  }
+}
 
 pub fn Treatment.properties(self) -> read Mix { @mix.properties.value }

@@ -1,8 +1,8 @@
-import ./samples { example_job }
+import ./samples { example_job, mix_blanket_and_heater }
 
 fn treatments_with(choices: Str) -> List<Text> {
   job = parse(example_job.replace(`"mixes": ["standard"]`, choices))
-  job.treatments_for(job.pours[2]).map(treatment => treatment.names().join(" "))
+  job.treatments_for(job.pours[2]).map(treatment => mix_blanket_and_heater(treatment))
 }
 
 test "a pour is offered every combination that it allows" {
@@ -15,7 +15,8 @@ test "a pour is offered every combination that it allows" {
 
 fn heaters_and_wraps_with(choices: Str) -> List<Text> {
   job = parse(example_job.replace(`["standard"]`, `["standard"], "blankets": ["none"], ` + choices))
-  job.treatments_for(job.pours[2]).map(offered => "{offered.names()[2]} {offered.wrap_name()}")
+  offered = job.treatments_for(job.pours[2])
+  offered.map(treatment => "{treatment.name_of(:heater)} {treatment.name_of(:wrap)}")
 }
 
 test "a protected pour is offered each wrap that it allows, after the heaters" {

@@ -38,6 +38,16 @@ fn read_forecast(file: cli.File) -> Forecast {
   }
 }
 
+// No treatment works for this pour. Each has a line that says why.
+type Unworkable { pour: Text, reasons: List<Text> }
+
+fn plan_for(options: Options) -> Plan {
+  job = read_job(options.job)
+  Plan(job, read_forecast(options.weather)) catch NoPlan(failure) {
+    fail Unworkable { pour: failure.pour, reasons: report.reasons(job, failure) }
+  }
+}
+
 fn warning_message(line: Str) -> Text { "formwork: warning: {system.unquoted_line(line)}\n" }
 
 spec fn were_written(lines: [Text]) -> Bool {
@@ -67,7 +77,7 @@ fn output_for(options: Options) -> Output {
     every_warning_was_written()
   }
 
-  plan = Plan(read_job(options.job), read_forecast(options.weather))
+  plan = plan_for(options)
   sheet = options.csv else return Output { text: report.text(plan) }
 
   // A spreadsheet has no place for the warnings, so they go to standard error.
@@ -80,12 +90,9 @@ fn output_for(options: Options) -> Output {
   Output { text, has_lost_warnings }
 }
 
-fn report_no_plan(failure: NoPlan) -> u8 {
+fn report_no_plan(failure: Unworkable) -> u8 {
   Log.line("formwork: no treatment works for pour {failure.pour}")
-  layout = report.Layout { shows_wraps: failure.has_protected_pour }
-  for (treatment, refusal) in failure.refusals {
-    Log.line("  {system.unquoted_line(report.explain(layout, treatment, refusal))}")
-  }
+  for reason in failure.reasons { Log.line("  {system.unquoted_line(reason)}") }
 
   1
 }
@@ -97,7 +104,7 @@ fn main() -> u8 {
   options = cli.read<Options>("formwork") catch e { return cli.report(e) }
   output = output_for(options) catch e {
     return match e {
-      NoPlan(failure) => report_no_plan(failure)
+      Unworkable(failure) => report_no_plan(failure)
       BadInput(bad) => io.report(2, "formwork: {bad.message}")
       io.Error(cause) => io.report(2, "formwork: {cause}")
       TooLarge(_) => io.report(2, "formwork: a cost is too large to count in cents")

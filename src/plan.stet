@@ -7,11 +7,10 @@ import ./search { NoPlan, Solution }
 import ./weather { Forecast }
 
 pub type Plan {
+  pub readonly job: Job,
   pub readonly site: Site,
   pub readonly sets: List<Solution>,
   pub readonly sums: Bill,
-  pub readonly has_protected_pour: Bool,
-  pub readonly has_round_trip: Bool,  // on any set, even one with no pours
 }
   // Every set was cured in this weather, by this crew.
   claim every set in @sets { identical(set.rotation.site, @site) }
@@ -89,9 +88,7 @@ pub fn Plan.new(job: Job, take forecast: Forecast) -> Plan {
     bills[index].total == set.rotation.bookings.sum(booking => booking.bill.total)
   }
 
-  sums = bill.sum(bills)
-  has_round_trip = job.forms.any(forms => forms.round_trip is not none)
-  Plan { site, sets, sums, has_protected_pour: job.has_protected_pour(), has_round_trip }
+  Plan { job, site, sets, sums: bill.sum(bills) }
 }
 
 spec fn set_names(sets: [Solution]) -> [Text] { sets.map(set => set.rotation.forms.name) }

@@ -6,43 +6,25 @@ import ./bill { Bill }
 import ./booking { Booking }
 import ./calendar { Hour }
 import ./cure { Refusal }
-import ./job { Treatment, Usd }
+import ./job { Job, Treatment, Usd }
+import ./layout { Layout }
 import ./mix { Mix }
 import ./plan { Plan }
-import ./search { Comparison }
+import ./search { Comparison, NoPlan }
 import ./section { Section }
 import ./stretches
 import ./warnings { Warning }
 
-// Wraps and bare hours are shown for every pour if the job protects any, and otherwise for none.
-pub data Layout { shows_wraps: Bool }
-
-pub fn Layout.of(plan: Plan) -> Layout { Layout { shows_wraps: plan.has_protected_pour } }
-
-pub fn Layout.cells(self, usual: [Text], for_wraps: Text) -> List<Text> {
-  if @shows_wraps { usual + [for_wraps] } else { usual }
-}
-
-pub fn Layout.names(self, treatment: Treatment) -> List<Text> {
-  @cells(treatment.names(), treatment.wrap_name())
-}
-
-fn Layout.times(self, released: Hour, bare: Hour) -> List<Text> {
-  @cells([calendar.describe(released)], calendar.describe(bare))
-}
-
-fn Layout.name_headings(self) -> List<Text> { @cells(["Mix", "Blanket", "Heater"], "Wrap") }
-fn Layout.time_headings(self) -> List<Text> { @cells(["Released"], "Bare") }
-
 pub fn text(plan: Plan) -> Text {
+  layout = Layout.of(plan.job)
   var tables = List<Text>()
   for set in plan.sets {
     for index, booking in set.rotation.bookings {
-      tables.push(options(Layout.of(plan), booking, set.comparisons[index]))
+      tables.push(options(layout, booking, set.comparisons[index]))
     }
   }
 
-  tables += [legend, release_dates(plan), form_rent(plan), costs(plan)]
+  tables += [legend, release_dates(layout, plan), form_rent(layout, plan), costs(layout, plan)]
   lines = warning_lines(plan)
   if not lines.is_empty() { tables.push("WARNINGS\n{lines.join("\n")}\n") }
   tables.join("\n")
@@ -94,7 +76,7 @@ pub fn weakest_psi(section: Section, mix: Mix) -> Text {
 }
 
 fn options(layout: Layout, booking: Booking, comparison: Comparison) -> Text {
-  labels: List<Text> = [""] + layout.name_headings() + layout.time_headings()
+  labels: List<Text> = [""] + name_headings(layout) + time_headings(layout)
   var rows: List<List<Text>> = [labels + cost_headings + ["Job"]]
   var ruled_out = ""
   for index, (treatment, outcome) in comparison.options {
@@ -103,7 +85,7 @@ fn options(layout: Layout, booking: Booking, comparison: Comparison) -> Text {
         mark = if index == comparison.chosen { "*" } else { "" }
         added =
           quote.with_later_pours.map(cost => "+{dollars(cost - comparison.least)}") else "stuck"
-        times = layout.times(quote.released, quote.bare)
+        times = time_cells(layout, quote.released, quote.bare)
         rows.push([mark] + layout.names(treatment) + times + cost_cells(quote.bill) + [added])
       }
       :refused(refusal) => ruled_out.add("x  {explain(layout, treatment, refusal)}\n")
@@ -115,17 +97,19 @@ fn options(layout: Layout, booking: Booking, comparison: Comparison) -> Text {
   titled_table(title, labels.size, rows) + ruled_out
 }
 
-pub fn explain(layout: Layout, treatment: Treatment, refusal: Refusal) -> Text {
-  names = treatment.names()
-  wrap = if layout.shows_wraps { ", wrap {treatment.wrap_name()}" } else { "" }
-  printf.replace_control_chars(
-    "mix {names[0]}, blanket {names[1]}, heater {names[2]}{wrap}: {refusal.reason()}"
-  )
+// Why there's no plan, with a line for each treatment of the pour that can't be done.
+pub fn reasons(job: Job, failure: NoPlan) -> List<Text> {
+  layout = Layout.of(job)
+  failure.refusals.map(((treatment, refusal)) => explain(layout, treatment, refusal))
 }
 
-fn release_dates(plan: Plan) -> Text {
-  layout = Layout.of(plan)
-  labels: List<Text> = ["Pour", "Forms", "Placed"] + layout.time_headings()
+fn explain(layout: Layout, treatment: Treatment, refusal: Refusal) -> Text {
+  named = layout.components.map(component => "{component.name} {treatment.name_of(component)}")
+  printf.replace_control_chars("{named.join(", ")}: {refusal.reason()}")
+}
+
+fn release_dates(layout: Layout, plan: Plan) -> Text {
+  labels: List<Text> = ["Pour", "Forms", "Placed"] + time_headings(layout)
   var rows: List<List<Text>> = [labels + ["Weakest psi", "Gap F"]]
   for set in plan.sets {
     for booking in set.rotation.bookings {
@@ -135,7 +119,7 @@ fn release_dates(plan: Plan) -> Text {
         calendar.describe(booking.placed),
       ]
       rows.push(
-        placing + layout.times(booking.release.hour, booking.bare.hour) + [
+        placing + time_cells(layout, booking.release.hour, booking.bare.hour) + [
           weakest_psi(booking.release.section, booking.treatment.properties()).with_commas(),
           booking.release.section.gap_f().to_fixed(1),
         ]
@@ -146,9 +130,9 @@ fn release_dates(plan: Plan) -> Text {
   titled_table("RELEASE DATES", labels.size, rows)
 }
 
-fn form_rent(plan: Plan) -> Text {
+fn form_rent(layout: Layout, plan: Plan) -> Text {
   var headings: List<Text> = ["Forms", "From", "Through", "Days", "Per day"]
-  if plan.has_round_trip { headings.push("Trip") }
+  if layout.shows_trips { headings.push("Trip") }
   var rows: List<List<Text>> = [headings + ["Rent"]]
   for set in plan.sets {
     for stretch in stretches.of(set.rotation) {
@@ -159,7 +143,7 @@ fn form_rent(plan: Plan) -> Text {
         "{stretch.days}",
         dollars(set.rotation.forms.rent_per_day),
       ]
-      if plan.has_round_trip { cells.push(dollars(stretch.trip)) }
+      if layout.shows_trips { cells.push(dollars(stretch.trip)) }
       rows.push(cells + [dollars(stretch.rent)])
     }
   }
@@ -167,9 +151,8 @@ fn form_rent(plan: Plan) -> Text {
   titled_table("FORM RENT ($)", 3, rows)
 }
 
-fn costs(plan: Plan) -> Text {
-  layout = Layout.of(plan)
-  labels: List<Text> = ["Pour"] + layout.name_headings()
+fn costs(layout: Layout, plan: Plan) -> Text {
+  labels: List<Text> = ["Pour"] + name_headings(layout)
   var rows: List<List<Text>> = [labels + ["Days"] + cost_headings]
   for set in plan.sets {
     for booking in set.rotation.bookings {
@@ -184,6 +167,18 @@ fn costs(plan: Plan) -> Text {
 
   rows.push(["Total"] + List.filled(labels.size, Text("")) + cost_cells(plan.sums))
   titled_table("COSTS ($)", labels.size, rows)
+}
+
+fn name_headings(layout: Layout) -> List<Text> {
+  layout.components.map(component => Text(component.title))
+}
+
+fn time_headings(layout: Layout) -> List<Text> {
+  layout.milestones.map(milestone => Text(milestone.title))
+}
+
+fn time_cells(layout: Layout, released: Hour, bare: Hour) -> List<Text> {
+  layout.hours(released, bare).map(hour => calendar.describe(hour))
 }
 
 const cost_headings: List<Text> = ["Rent", "Heating", "Blankets", "Mix extra", "Total"]

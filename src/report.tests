@@ -1,6 +1,5 @@
 import ./drawn_jobs { SpacedJob, Spell, forecast_of }
 import ./job { FormSet, Price }
-import ./search { NoPlan }
 
 // The rows of FORM RENT, worked out from the dates alone.
 fn rent_rows_by_dates(forms: FormSet, bookings: [Booking]) -> List<Text> {

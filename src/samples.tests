@@ -3,7 +3,7 @@ import format { Flat }
 import time { Date }
 import ./calendar { Crew, Hour, HourOfDay, Workweek }
 import ./cure { Site }
-import ./job { Blanket, FormSet, Heater, Job, Pour, PricedMix, Rental, Treatment }
+import ./job { Blanket, Component, FormSet, Heater, Job, Pour, PricedMix, Rental, Treatment }
 import ./mix { LabResult, Mix }
 import ./weather { DailyWeather, Fahrenheit, Forecast }
 
@@ -86,6 +86,10 @@ pub fn untreated() -> Treatment {
     blanket: none,
     heater: none,
   }
+}
+
+pub fn mix_blanket_and_heater(treatment: Treatment) -> Text {
+  [Component.mix, :blanket, :heater].map(component => treatment.name_of(component)).join(" ")
 }
 
 pub fn wall() -> Pour {

@@ -34,8 +34,8 @@ pub data Solution {
 }
 
 // No choice of treatments gets this pour out of its forms. The refusals are those for the earliest
-// that the forms could be free. `has_protected_pour` is about the whole job.
-pub data NoPlan { pour: Text, refusals: List<(Treatment, Refusal)>, has_protected_pour: Bool }
+// that the forms could be free.
+pub data NoPlan { pour: Text, refusals: List<(Treatment, Refusal)> }
 
 type Trial = released(hour: Hour, bare: Hour, fuel_hours: WholeHours) | refused(Refusal)
 
@@ -119,7 +119,7 @@ fn explore(site: Site, job: Job, forms: FormSet) -> List<Stage> {
         is_reached(stages + [stage], rival, site, job, forms, index + 1)
       }
 
-      fail stage.no_plan(job, freed_hours[0])
+      fail stage.no_plan(freed_hours[0])
     }
 
     freed_hours = releases.map(hour => some(hour))
@@ -338,11 +338,11 @@ fn Stage.compare(self, freed: Hour?) -> Comparison {
   Comparison { options, chosen, least }
 }
 
-fn Stage.no_plan(self, job: Job, freed: Hour?) -> NoPlan {
+fn Stage.no_plan(self, freed: Hour?) -> NoPlan {
   var refusals = List<(Treatment, Refusal)>()
   for index, outcome in @outcomes(freed) {
     if outcome is :refused(refusal) { refusals.push((@treatments[index], refusal)) }
   }
 
-  NoPlan { pour: @pour.name, refusals, has_protected_pour: job.has_protected_pour() }
+  NoPlan { pour: @pour.name, refusals }
 }

@@ -4,7 +4,7 @@ import ./drawn_jobs { OneMixJob, PlainJob, ProtectedJob, SpacedJob, Spell, forec
 import ./mix
 import ./plan
 import ./report
-import ./samples { january, job_of, panels, steady, untreated, wall }
+import ./samples { january, job_of, mix_blanket_and_heater, panels, steady, untreated, wall }
 
 fn Solution.total(self) -> Price { @rotation.bookings.sum(booking => booking.bill.total) }
 
@@ -65,7 +65,7 @@ fn column_by_trying_all(site: Site, job: Job, booked: Rotation) -> (List<Text>, 
   best = try options.find_where(option => option.1 == least and option.0.freed() == released)
   var rows = List<Text>()
   for index, (extended, total) in options {
-    names = extended.bookings[booked.bookings.size].treatment.names().join(" ")
+    names = mix_blanket_and_heater(extended.bookings[booked.bookings.size].treatment)
     added = total.map(cost => "+{cost - least}") else "stuck"
     rows.push("{if index == best { "*" } else { " " }} {names} {added}")
   }
@@ -138,8 +138,8 @@ test "a pour pays for speed if that gets the next one in ahead of a cold snap" {
   thin = Pour { ..wall(), thickness_in: 6 }
   first = cheapest(site, job_of([thin, thin], forms), forms).rotation.bookings[0]
   alone = cheapest(site, job_of([thin], forms), forms).rotation.bookings[0]
-  expect alone.treatment.names() == ["standard", "none", "none"]
-  expect first.treatment.names() == ["standard", "quilt", "none"]
+  expect mix_blanket_and_heater(alone.treatment) == "standard none none"
+  expect mix_blanket_and_heater(first.treatment) == "standard quilt none"
 }
 
 test "a tie goes to the earlier release, and then to the first listed" {
@@ -177,7 +177,7 @@ test "a tie between wraps goes to the earlier release, then to none, then to the
   }
 
   planned = plan.Plan(Job { ..job_of([pour], forms), blankets }, steady(40.0))
-  expect planned.sets[0].rotation.bookings[0].treatment.wrap_name() == expected
+  expect planned.sets[0].rotation.bookings[0].treatment.name_of(:wrap) == expected
 }
 
 test "the pour that can't be done is named, with each treatment's reason" {
@@ -205,6 +205,5 @@ test "the reasons given are those for the earliest that the forms could be free"
   expect cheapest(site, job_of([first, second]), panels()) fails NoPlan {
     pour: "second",
     refusals: [(_, :still_in_forms), ..],
-    has_protected_pour: false,
   }
 }
