@@ -1,3 +1,5 @@
+import ./calendar { Crew }
+import ./cure { Refusal }
 import ./job { Treatment }
 import ./mix { LabResult }
 import ./rotation { Rotation }
@@ -5,11 +7,26 @@ import ./samples { burner, january, january_at, panels, quilt, steady, untreated
 import ./section { Exposure }
 import ./weather { DailyWeather }
 
-fn warnings_at(air_f: F64, pour: Pour, treatment: Treatment = untreated()) -> List<Warning> {
-  site = cure.Site { forecast: steady(air_f), crew: calendar.Crew {} }
-  var rotation = Rotation(site, panels())
+// A pour that's booked alone on its forms.
+data LonePour { forecast: Forecast, forms: FormSet, booking: Booking }
+
+fn LonePour.new(
+  forecast: Forecast,
+  pour: Pour,
+  treatment: Treatment = untreated(),
+  crew: Crew = Crew {},
+  forms: FormSet = panels(),
+) -> LonePour {
+  site = cure.Site { forecast, crew }
+  var rotation = Rotation(site, forms)
   rotation.book(site, pour, treatment)
-  for_booking(site.forecast, panels(), rotation.bookings[0])
+  LonePour { forecast, forms, booking: rotation.bookings[0] }
+}
+
+fn LonePour.warnings(self) -> List<Warning> { for_booking(@forecast, @forms, @booking) }
+
+fn warnings_at(air_f: F64, pour: Pour, treatment: Treatment = untreated()) -> List<Warning> {
+  LonePour(steady(air_f), pour, treatment).warnings()
 }
 
 test "an ordinary wall in mild weather has no warnings" { expect warnings_at(60.0, wall()) == [] }
@@ -32,14 +49,11 @@ test "a protected pour isn't warned of the gap that it waited out" {
 }
 
 test "a pour that only passes 160 F in its wrap is warned of that" {
-  site = cure.Site { forecast: steady(90.0), crew: calendar.Crew {} }
   pour = Pour { ..wall(), thickness_in: 24, placed_f: 90.0, required_psi: 100.0, protect: true }
-  var rotation = Rotation(site, panels())
-  rotation.book(site, pour, Treatment { ..untreated(), wrap: quilt() })
-  booking = rotation.bookings[0]
-  expect booking.release.section.warmest_f() < 160.0
-  expect for_booking(site.forecast, panels(), booking) is [:overheats(peak)]
-    and booking.release.hour < peak.hour < booking.bare.hour
+  lone = LonePour(steady(90.0), pour, Treatment { ..untreated(), wrap: quilt() })
+  expect lone.booking.release.section.warmest_f() < 160.0
+  expect lone.warnings() is [:overheats(peak)]
+    and lone.booking.release.hour < peak.hour < lone.booking.bare.hour
 }
 
 test "a pour that's released with under 500 psi may still freeze" {
@@ -54,13 +68,10 @@ test "a release on the forecast's last day can't be followed up" {
 
 test "the heat is judged at the warmest layer's peak, against 160 F" {
   pour = Pour { ..wall(), thickness_in: 72, placed_f: each(72.0, 73.0) }
-  site = cure.Site { forecast: steady(70.0), crew: calendar.Crew {} }
-  var rotation = Rotation(site, panels())
-  rotation.book(site, pour, untreated())
-  booking = rotation.bookings[0]
-  formed = history.in_forms(site.forecast, panels(), booking)
-  var peak_f = 0.0, peak_hour = booking.placed
-  for snapshot in formed + history.left_bare(site.forecast, booking, 168) {
+  lone = LonePour(steady(70.0), pour)
+  formed = history.in_forms(lone.forecast, lone.forms, lone.booking)
+  var peak_f = 0.0, peak_hour = lone.booking.placed
+  for snapshot in formed + history.left_bare(lone.forecast, lone.booking, 168) {
     for temperature in snapshot.section.temperatures {
       if temperature > peak_f {
         peak_f = temperature
@@ -71,19 +82,17 @@ test "the heat is judged at the warmest layer's peak, against 160 F" {
 
   expect 159.0 < peak_f < 161.0
   peak = Reading { degrees: peak_f, hour: peak_hour }
-  expect warnings_at(70.0, pour).has(:overheats(peak)) == (peak_f > 160.0)
+  expect lone.warnings().has(:overheats(peak)) == (peak_f > 160.0)
 }
 
 // The forecast's last hour is 15:00 on the 31st.
 test "the 168 hours after release are watched, and no more" {
   (strips_from, expected) = each((15, List<Warning>()), (16, [:forecast_ends]))
-  crew = calendar.Crew { strips_from, strips_until: strips_from }
-  site = cure.Site { forecast: steady(60.0), crew }
-  var rotation = Rotation(site, panels())
+  crew = Crew { strips_from, strips_until: strips_from }
   pour = Pour { ..wall(), earliest: january(24), hour: 0, required_psi: 100.0 }
-  rotation.book(site, pour, untreated())
-  expect rotation.bookings[0].release.hour == january_at(24, strips_from)
-  expect for_booking(site.forecast, panels(), rotation.bookings[0]) == expected
+  lone = LonePour(steady(60.0), pour, crew: crew)
+  expect lone.booking.release.hour == january_at(24, strips_from)
+  expect lone.warnings() == expected
 }
 
 // Steps a pour from placing until seven days after its bare hour, and says what it should be warned
@@ -141,10 +150,9 @@ fn warnings_by_watching(forecast: Forecast, forms: FormSet, booking: Booking) ->
   harms + ["the forecast ends too soon to check the week after release"]
 }
 
-fn expect_warnings_as_by_watching(forecast: Forecast, rotation: Rotation) {
-  (forms, booking) = (rotation.forms, rotation.bookings[0])
-  expect for_booking(forecast, forms, booking).map(warning => "{warning}")
-    == warnings_by_watching(forecast, forms, booking)
+fn expect_warnings_as_by_watching(lone: LonePour) {
+  expect lone.warnings().map(warning => "{warning}")
+    == warnings_by_watching(lone.forecast, lone.forms, lone.booking)
 }
 
 type Days = Int where 2 <= it <= 12
@@ -169,11 +177,8 @@ test "whenever a cold front comes, the warnings tell of the whole week after rel
     treatment.mix.properties.value.strength = [LabResult { days: 1.0, psi: 400.0 }]
   }
 
-  site = cure.Site { forecast, crew: calendar.Crew {} }
   pour = Pour { ..wall(), thickness_in: job.Inches(inches), required_psi: 100.0 }
-  var rotation = Rotation(site, panels())
-  rotation.book(site, pour, treatment)
-  expect_warnings_as_by_watching(forecast, rotation)
+  expect_warnings_as_by_watching(LonePour(forecast, pour, treatment))
 }
 
 type Low = Int where 0 <= it <= 90
@@ -199,7 +204,7 @@ test "any pour is warned of the worst that it meets, from placing until a week a
     DailyWeather { date: january(4 + day), low_f, high_f: low_f + 12.0, wind_mph: F64(wind) }
   }))
 
-  site = cure.Site { forecast, crew: calendar.Crew { strips_from: 7, strips_until: 15 } }
+  crew = Crew { strips_from: 7, strips_until: 15 }
   forms = FormSet { ..panels(), r_value: if is_steel { 0.0 } else { 1.0 } }
   pour = Pour {
     ..wall(),
@@ -213,16 +218,12 @@ test "any pour is warned of the worst that it meets, from placing until a week a
   treatment = Treatment { ..untreated(), blanket: if has_blanket { quilt() } else { none } }
   protections: [(Bool, job.Blanket?)] = [(true, quilt()), (true, none), (false, none)]
   for (protect, wrap) in protections {
-    var rotation = Rotation(site, forms)
-    rotation.book(
-      site,
-      Pour { ..pour, protect },
-      Treatment { ..treatment, wrap },
-    ) catch cure.Refusal(_) {
+    wrapped = Treatment { ..treatment, wrap }
+    lone = LonePour(forecast, Pour { ..pour, protect }, wrapped, crew, forms) catch Refusal(_) {
       continue
     }
 
-    expect_warnings_as_by_watching(forecast, rotation)
+    expect_warnings_as_by_watching(lone)
   }
 }
 
