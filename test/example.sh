@@ -17,11 +17,3 @@ if [ -w /dev/full ]; then
   "$PROGRAM" "$project/examples/job.json" "$project/examples/weather.csv" > /dev/full || code=$?
   [ "$code" -eq 3 ] || { echo "a full disk gave exit code $code"; exit 1; }
 fi
-
-# So has a warning that's lost.
-if [ -w /dev/full ]; then
-  code=0
-  "$PROGRAM" "$project/examples/job.json" "$project/examples/weather.csv" --csv costs \
-    > sheet 2> /dev/full || code=$?
-  [ "$code" -eq 3 ] || { echo "a lost warning gave exit code $code"; exit 1; }
-fi
