@@ -257,7 +257,8 @@ wider gap than any of its rows.
 
 ## How long it takes
 
-The search is exact, however long that takes. A real job has about 40 pours.
+The search is exact, however long that takes. A real job has about 40 pours. The times below are
+rough, and a slower machine may take twice as long.
 
 On four cores, with two sets of forms and eight treatments for each pour, 40 pours take about 2
 seconds and 200 about 25. The time grows with the pours on a set, their treatments and the days of
@@ -271,8 +272,8 @@ four minutes.
 
 ## What's proved, and what's tested
 
-What's proved holds for every input, and `stet prove` checks it. What's only tested has been tried on
-some inputs, by `stet test --scripts`.
+What's proved holds for every input, and `stet prove` checks it. What's only tested has been tried
+on some inputs, by `stet test --scripts`.
 
 Strength, temperature and the gap are those that the model gives. Below, *frost* means a layer
 that's under 32 F at a whole hour, before it has 500 psi.
